@@ -1,0 +1,101 @@
+// Weighted points, which are checked once as they come in.
+
+import ./problem { Mismatch, Problem }
+
+// The coordinates are in one flat list, a point after a point, so millions of points need only two
+// allocations.
+pub type Points {
+  pub readonly dimensions: Int,
+  pub readonly coordinates: List<F64>,
+  pub readonly weights: List<F64>,
+} where dimensions >= 1
+  claim @coordinates.size == @weights.size * @dimensions
+  claim every x in @coordinates { x.is_finite() }
+  claim every weight in @weights { weight > 0.0 and weight.is_finite() }
+
+// Returns points that each weigh 1. With two dimensions, `coordinates` is [x0, y0, x1, y1, …].
+pub fn Points.new(dimensions: Int, take coordinates: List<F64> = []) -> Points fails Problem {
+  claim succeeds == are_whole_points(dimensions, old coordinates)
+  claim if succeeds {
+    result.dimensions == dimensions
+      and identical(result.coordinates, old coordinates)
+      and result.weights.all(weight => weight == 1.0)
+  }
+
+  count = count_points(dimensions, coordinates)
+  Points { dimensions, coordinates, weights: List.filled(count, 1.0) }
+}
+
+// Like `new`, with a weight for each point. A weight of 3 counts as three points in that place.
+pub fn Points.weighted(
+  dimensions: Int,
+  take coordinates: List<F64>,
+  take weights: List<F64>,
+) -> Points fails Problem {
+  claim succeeds
+    == (are_whole_points(dimensions, old coordinates)
+      and (old coordinates).size == (old weights).size * dimensions
+      and (old weights).all(weight => weight > 0.0 and weight.is_finite()))
+  claim if succeeds {
+    result.dimensions == dimensions
+      and identical(result.coordinates, old coordinates)
+      and identical(result.weights, old weights)
+  }
+
+  count = count_points(dimensions, coordinates)
+  if weights.size != count {
+    fail :wrong_weight_count(Mismatch { expected: count, found: weights.size })
+  }
+
+  if weights.find_where(weight => not is_weight(weight)) is some(at) { fail :bad_weight(at) }
+  Points { dimensions, coordinates, weights }
+}
+
+// Adds a point at the end. A point that's refused changes nothing.
+pub fn Points.add(edit self, point: [F64], weight: F64 = 1.0) fails Problem {
+  claim succeeds
+    == (point.size == old @dimensions
+      and point.all(x => x.is_finite())
+      and weight > 0.0
+      and weight.is_finite())
+  claim if succeeds {
+    identical(@coordinates, old @coordinates + point)
+      and identical(@weights, old @weights + [weight])
+  } else {
+    identical(self, old self)
+  }
+
+  @check_dimensions(point.size)
+  if point.any(x => not x.is_finite()) { fail :bad_point(@size()) }
+  if not is_weight(weight) { fail :bad_weight(@size()) }
+  @coordinates.extend(point)
+  @weights.push(weight)
+}
+
+pub fn Points.size(self) -> Size { @weights.size }
+
+// Returns the coordinates of the point at this position.
+pub fn Points.point(self, at: Int) -> [F64] {
+  require 0 <= at < @weights.size
+
+  @coordinates.chunk(at, @dimensions)
+}
+
+internal fn Points.check_dimensions(self, found: Int) fails Problem {
+  if found != @dimensions {
+    fail :wrong_dimensions(Mismatch { expected: @dimensions, found })
+  }
+}
+
+fn count_points(dimensions: Int, coordinates: [F64]) -> Size fails Problem {
+  if dimensions < 1 { fail :no_dimensions }
+  if coordinates.size % dimensions != 0 { fail :partial_point }
+  if coordinates.find_where(x => not x.is_finite()) is some(at) { fail :bad_point(at / dimensions) }
+  coordinates.size / dimensions
+}
+
+fn is_weight(weight: F64) -> Bool { weight > 0.0 and weight.is_finite() }
+
+spec fn are_whole_points(dimensions: Int, coordinates: [F64]) -> Bool {
+  dimensions >= 1 and coordinates.size % dimensions == 0 and coordinates.all(x => x.is_finite())
+}

@@ -1,0 +1,23 @@
+// Why a call was refused. A position counts from 0.
+pub type Problem =
+  | no_dimensions
+  | partial_point
+  | wrong_dimensions(Mismatch)
+  | wrong_weight_count(Mismatch)
+  | bad_point(Int)
+  | bad_weight(Int)
+
+pub data Mismatch { expected: Int, found: Int }
+
+pub Problem is Shown {
+  fn text(self) -> Text {
+    match self {
+      :no_dimensions => "points need at least one dimension"
+      :partial_point => "the coordinates end partway through a point"
+      :wrong_dimensions(count) => "expected {count.expected} dimensions, but found {count.found}"
+      :wrong_weight_count(count) => "expected {count.expected} weights, but found {count.found}"
+      :bad_point(at) => "point {at} has a coordinate that isn't finite"
+      :bad_weight(at) => "the weight of point {at} isn't positive and finite"
+    }
+  }
+}
