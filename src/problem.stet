@@ -6,6 +6,9 @@ pub type Problem =
   | wrong_weight_count(Mismatch)
   | bad_point(Int)
   | bad_weight(Int)
+  | no_centers
+  | bad_center(Int)
+  | overflow
 
 pub data Mismatch { expected: Int, found: Int }
 
@@ -18,6 +21,9 @@ pub Problem is Shown {
       :wrong_weight_count(count) => "expected {count.expected} weights, but found {count.found}"
       :bad_point(at) => "point {at} has a coordinate that isn't finite"
       :bad_weight(at) => "the weight of point {at} isn't positive and finite"
+      :no_centers => "a cost needs at least one center"
+      :bad_center(at) => "center {at} has a coordinate that isn't finite"
+      :overflow => "a cost or a weight is too large for a 64-bit float"
     }
   }
 }

@@ -1,0 +1,83 @@
+// The k-means cost of points, for given centers.
+
+import math
+import parallel
+import ./points { Points }
+import ./problem { Problem }
+
+// Sums are made a block at a time. The size is fixed, so they don't depend on the number of cores.
+const block_size = 4096
+
+// How many centers a point is measured against at once.
+const lanes = 8
+
+// One coordinate of each center in a batch.
+type Row = [F64; lanes]
+
+// Returns the sum of each point's weight times its squared distance to the nearest center.
+pub fn total(points: Points, centers: [List<F64>]) -> F64 fails Problem {
+  claim if succeeds { result.is_finite() }
+
+  if centers.is_empty() { fail :no_centers }
+  for at, center in centers {
+    points.check_dimensions(center.size)
+    if center.any(x => not x.is_finite()) { fail :bad_center(at) }
+  }
+
+  rows = in_batches(centers, points.dimensions)
+  sums = parallel.filled_by(points.size().ceil_div(block_size), block => {
+    start = block * block_size
+    range_cost(points, start, min(start + block_size, points.size()), rows)
+  })
+
+  sum = math.sum(sums)
+  if not sum.is_finite() { fail :overflow }
+  sum
+}
+
+// Returns a row for each dimension of each batch. The last center is repeated to fill its batch,
+// which changes no point's nearest distance.
+fn in_batches(centers: [List<F64>], dimensions: Int) -> List<Row> {
+  var rows = List<Row>()
+  for batch in centers.chunks(lanes) {
+    for axis in 0..dimensions {
+      var row = [0.0; lanes]
+      for lane in 0..lanes { row[lane] = batch[min(lane, batch.size - 1)][axis] }
+      rows.push(row)
+    }
+  }
+
+  rows
+}
+
+simd fn range_cost(points: Points, start: Int, end: Int, rows: [Row]) -> F64 {
+  var sum = 0.0
+  for at in start..end {
+    point = points.point(at)
+    var nearest = [F64.infinity(); lanes]
+    for batch in rows.chunks(points.dimensions) {
+      var distances = [0.0; lanes]
+      for axis, row in batch {
+        x = point[axis]
+        for lane in 0..lanes { distances[lane] += (x - row[lane]) * (x - row[lane]) }
+      }
+
+      for lane in 0..lanes {
+        nearest[lane] = if distances[lane] < nearest[lane] {
+          distances[lane]
+        } else {
+          nearest[lane]
+        }
+      }
+    }
+
+    var least = nearest[0]
+    for lane in 1..lanes {
+      least = if nearest[lane] < least { nearest[lane] } else { least }
+    }
+
+    sum += points.weights[at] * least
+  }
+
+  sum
+}

@@ -1,0 +1,30 @@
+import random
+import ./problem { Mismatch }
+import ./samples { is_close, plain_cost, random_places, scattered }
+
+test "each point costs its weight times its squared distance to the nearest center" {
+  points = Points.weighted(2, [3.0, 4.0, 10.0, 1.0, 10.0, 0.0], [2.0, 5.0, 9.0])
+  expect total(points, [[0.0, 0.0], [10.0, 0.0]]) == 2.0 * 25.0 + 5.0 * 1.0
+  expect total(Points(2), [[0.0, 0.0]]) == 0.0
+}
+
+test "it agrees with the plain version at the edges of blocks and batches" {
+  var rng = random.new(1)
+  dimensions = each(1, 5)
+  points = scattered(each(1, block_size, block_size + 1), dimensions, edit rng)
+  centers = random_places(each(1, lanes, lanes + 1, 2 * lanes + 3), dimensions, edit rng)
+  expect is_close(total(points, centers), plain_cost(points, centers))
+}
+
+test "bad centers are refused" {
+  points = Points(2, [0.0, 0.0])
+  expect total(points, []) fails :no_centers
+  expect total(points, [[1.0]]) fails :wrong_dimensions(Mismatch { expected: 2, found: 1 })
+  expect total(points, [[0.0, 0.0], [0.0, each(F64.nan(), F64.infinity())]]) fails :bad_center(1)
+}
+
+test "a cost that overflows is refused, but a distance that isn't used may overflow" {
+  points = Points(1, [1.0])
+  expect total(points, [[1e200]]) fails :overflow
+  expect total(points, [[1e200], [3.0]]) == 4.0
+}

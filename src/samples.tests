@@ -1,0 +1,41 @@
+// Data and plain versions that the tests share.
+
+import random
+import ./points { Points }
+
+// Adds points that are normally distributed around a center.
+pub fn add_blob(edit points: Points, center: [F64], count: Int, edit rng: random.Rng) {
+  for _ in 0..count { points.add(center.map(x => x + rng.normal())) }
+}
+
+pub fn random_places(count: Size, dimensions: Size, edit rng: random.Rng) -> List<List<F64>> {
+  List.filled_by(count, _ => List.filled_by(dimensions, _ => 40.0 * rng.float() - 20.0))
+}
+
+// Returns points that are spread evenly through a box, with uneven weights.
+pub fn scattered(count: Size, dimensions: Size, edit rng: random.Rng) -> Points {
+  var points = Points(dimensions)
+  for place in random_places(count, dimensions, edit rng) { points.add(place, rng.normal().exp()) }
+  points
+}
+
+pub fn plain_distance(a: [F64], b: [F64]) -> F64 {
+  var sum = 0.0
+  for axis, x in a { sum += (x - b[axis]).powi(2) }
+  sum
+}
+
+pub fn plain_nearest(point: [F64], centers: [List<F64>]) -> F64 {
+  centers.map(center => plain_distance(point, center)).min() else panic("there are no centers")
+}
+
+pub fn plain_cost(points: Points, centers: [List<F64>]) -> F64 {
+  var sum = 0.0
+  for at, weight in points.weights { sum += weight * plain_nearest(points.point(at), centers) }
+  sum
+}
+
+// Whether two numbers differ by no more than this fraction of the second.
+pub fn is_close(found: F64, expected: F64, fraction: F64 = 1e-12) -> Bool {
+  (found - expected).abs() <= fraction * expected.abs()
+}
