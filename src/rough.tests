@@ -1,0 +1,47 @@
+import ./samples { is_close, plain_distance, plain_nearest, scattered }
+
+test "every point belongs to its nearest center" {
+  var rng = random.new(2)
+  points = scattered(each(20, block_size + 50), each(1, 3), edit rng)
+  clustering = cluster(points, 12, edit rng)
+  expect Set.of(clustering.centers).size == 12
+
+  centers = clustering.centers.map(at => copy points.point(at))
+  for at, group in clustering.groups {
+    nearest = plain_nearest(points.point(at), centers)
+    expect is_close(clustering.distances[at], nearest)
+    expect is_close(plain_distance(points.point(at), centers[group]), nearest)
+  }
+}
+
+test "centers are drawn by weight, and then by weight times squared distance" {
+  points = Points.weighted(1, [0.0, 1.0, 3.0], [6.0, 3.0, 1.0])
+  var rng = random.new(3), counts = Map<List<Int>, Int>()
+  runs = 20_000
+  for _ in 0..runs { counts.increment(cluster(points, 2, edit rng).centers) }
+
+  for (first, second, chance) in [
+    (0, 1, 0.6 * 3.0 / 12.0),
+    (0, 2, 0.6 * 9.0 / 12.0),
+    (1, 0, 0.3 * 6.0 / 10.0),
+    (1, 2, 0.3 * 4.0 / 10.0),
+    (2, 0, 0.1 * 54.0 / 66.0),
+    (2, 1, 0.1 * 12.0 / 66.0),
+  ] {
+    expected = chance * F64(runs)
+    expect (F64(counts[[first, second]]) - expected).abs() < 4.0 * expected.sqrt()
+  }
+}
+
+test "a lone point in a later block is found, and then there's nothing left to draw" {
+  var points = Points(1, List.filled(2 * block_size + 7, 5.0)), rng = random.new(4)
+  points.add([6.0])
+  centers = cluster(points, Int.max_value(), edit rng).centers
+  expect centers.size == 2 and centers[1] == points.size() - 1
+}
+
+test "distances or weights that overflow are refused" {
+  var rng = random.new(5)
+  expect cluster(Points(1, [-1e200, 1e200]), each(1, 2), edit rng) fails :overflow
+  expect cluster(Points.weighted(1, [0.0, 0.0], [1e308, 1e308]), 1, edit rng) fails :overflow
+}
