@@ -13,6 +13,7 @@
 
 import math
 import ./points { Points }
+import ./problem { Problem }
 import ./rough { Clustering }
 
 // The score of a point whose importance is 1. Scores are integers so that chances can be exact.
@@ -22,8 +23,8 @@ pub type Score = Int where 1 <= it <= 2 * full_score
 
 // Returns each point's importance as a score. It's rounded up, so that no point is left with no
 // chance at all.
-pub fn scores(points: Points, clustering: Clustering) -> List<Score> {
-  claim result.size == points.size()
+pub fn scores(points: Points, clustering: Clustering) -> List<Score> fails Problem {
+  claim if succeeds { result.size == points.size() }
 
   count = clustering.centers.size
   var group_weights = List.filled(count, 0.0), group_costs = List.filled(count, 0.0)
@@ -33,6 +34,7 @@ pub fn scores(points: Points, clustering: Clustering) -> List<Score> {
   }
 
   total_cost = math.sum(group_costs)
+  if not total_cost.is_finite() { fail :overflow }
   group_shares = group_costs.map(cost => share(cost, total_cost) / 3.0 + 0.5 / F64(count))
   List.filled_by(points.size(), at => {
     weight = points.weights[at]

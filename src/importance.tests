@@ -39,3 +39,10 @@ test "points that are all in one place matter by their weights, and none scores 
   found = scores(points, rough.cluster(points, 3, edit rng))
   expect is_close(F64(found[1]), 3.0 * F64(found[0])) and found[2] == 1
 }
+
+// The costs are added in another order here, so they can overflow when the clustering's didn't.
+test "a total cost that overflows is refused" {
+  points = Points(1, [0.0, 1e154, -1e154])
+  clustering = Clustering { centers: [0], groups: [0, 0, 0], distances: [0.0, 1e308, 1e308] }
+  expect scores(points, clustering) fails :overflow
+}
