@@ -81,6 +81,28 @@ pub fn Points.point(self, at: Int) -> [F64] {
   @coordinates.chunk(at, @dimensions)
 }
 
+// Returns the points at these positions, with new weights.
+internal fn Points.subset(self, positions: [Int], take weights: List<F64>) -> Points {
+  require weights.size == positions.size
+  proved require every at in positions { 0 <= at < @size() }
+  proved require every weight in weights { weight > 0.0 and weight.is_finite() }
+  claim result.dimensions == @dimensions and identical(result.weights, old weights)
+  claim every i, at in positions { identical(result.point(i), @point(at)) }
+
+  var coordinates = List<F64>()
+  for done, at in positions {
+    invariant coordinates.size == done * @dimensions
+    invariant every x in coordinates { x.is_finite() }
+    invariant every i in 0..done {
+      identical(coordinates.chunk(i, @dimensions), @point(positions[i]))
+    }
+
+    coordinates.extend(@point(at))
+  }
+
+  Points { dimensions: @dimensions, coordinates, weights }
+}
+
 internal fn Points.check_dimensions(self, found: Int) fails Problem {
   if found != @dimensions {
     fail :wrong_dimensions(Mismatch { expected: @dimensions, found })

@@ -6,6 +6,8 @@ pub type Problem =
   | wrong_weight_count(Mismatch)
   | bad_point(Int)
   | bad_weight(Int)
+  | no_clusters
+  | no_room
   | no_centers
   | bad_center(Int)
   | overflow
@@ -21,6 +23,8 @@ pub Problem is Shown {
       :wrong_weight_count(count) => "expected {count.expected} weights, but found {count.found}"
       :bad_point(at) => "point {at} has a coordinate that isn't finite"
       :bad_weight(at) => "the weight of point {at} isn't positive and finite"
+      :no_clusters => "the cluster count has to be at least 1"
+      :no_room => "the size limit has to be at least 1"
       :no_centers => "a cost needs at least one center"
       :bad_center(at) => "center {at} has a coordinate that isn't finite"
       :overflow => "a cost or a weight is too large for a 64-bit float"

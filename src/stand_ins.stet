@@ -1,0 +1,91 @@
+// Stand-ins, and the plans that they're drawn from.
+
+import random
+import ./chances { Chances }
+import ./importance
+import ./lottery
+import ./points { Points }
+import ./problem { Problem }
+import ./rough
+
+// Some of the data's points, in their original order, weighted to make up for the rest.
+pub type StandIn {
+  pub readonly points: Points,
+  // Where each of the points is in the data, to look up a label or a row by.
+  pub readonly positions: List<Int>,
+  // How many points the data has.
+  pub readonly data_size: Size,
+}
+  claim @positions.size == @points.size()
+  claim every at in @positions { 0 <= at < @data_size }
+  claim every i in 1..@positions.size { @positions[i - 1] < @positions[i] }
+
+// Each point's chance of being kept. It borrows the points, and can be drawn from many times.
+pub type Plan { data: read Points, chances: Chances, groups: List<Int>, group_count: Size }
+  claim @chances.tickets.size == @data.size()
+
+// Works out the chances for a stand-in of at most `limit` points, to be tried with up to `clusters`
+// centers.
+pub fn Plan.new(data: Points, clusters: Int, limit: Int, edit rng: random.Rng) -> Plan
+    fails Problem {
+  claim if succeeds {
+    identical(result.data, data) and result.size() == min(limit, data.size())
+  }
+
+  claim if clusters < 1 or limit < 1 { fails } else { succeeds or fails :overflow }
+  claim if clusters >= 1 and limit >= max(1, data.size()) { succeeds }
+
+  if clusters < 1 { fail :no_clusters }
+  if limit < 1 { fail :no_room }
+  if data.size() <= limit {
+    chances = Chances.certain(data.size())
+    return Plan { data, chances, groups: List.filled(data.size(), 0), group_count: 1 }
+  }
+
+  clustering = rough.cluster(data, clusters, edit rng)
+  chances = Chances.in_proportion(importance.scores(data, clustering), limit)
+  Plan { data, chances, group_count: clustering.centers.size, groups: take clustering.groups }
+}
+
+// How many points a draw keeps.
+pub fn Plan.size(self) -> Size { @chances.count }
+
+// Returns the chance that a draw keeps the point at this position.
+pub fn Plan.chance(self, at: Int) -> F64 {
+  require 0 <= at < @data.size()
+  claim 0.0 < result <= 1.0
+
+  @chances.of(at)
+}
+
+// Draws a stand-in. Each point that's kept has its weight divided by its chance.
+pub fn Plan.draw(self, edit rng: random.Rng) -> StandIn fails Problem {
+  claim succeeds or fails :overflow
+  claim if succeeds {
+    result.points.size() == @size() and result.is_drawn_from(@data)
+  }
+
+  claim if succeeds {
+    every at in 0..@data.size() {
+      if @chance(at) == 1.0 { result.positions.has(at) }
+    }
+  }
+
+  claim if succeeds {
+    every i, at in result.positions {
+      identical(result.points.weights[i], @data.weights[at] / @chance(at))
+    }
+  }
+
+  positions = lottery.draw(@chances, @groups, @group_count, edit rng)
+  weights = positions.map(at => @data.weights[at] / @chance(at))
+  if weights.any(weight => not weight.is_finite()) { fail :overflow }
+  StandIn { points: @data.subset(positions, weights), positions, data_size: @data.size() }
+}
+
+// Whether each of the stand-in's points is the data's point at the position that it gives.
+pub spec fn StandIn.is_drawn_from(self, data: Points) -> Bool {
+  @data_size == data.size()
+    and @points.dimensions == data.dimensions
+    and every i, at in @positions { identical(@points.point(i), data.point(at)) }
+}

@@ -1,0 +1,39 @@
+import ./samples { add_blob, is_close, plain_cost, scattered }
+
+test "a point whose chance reaches one is in every draw, with its own weight" {
+  var rng = random.new(9), data = scattered(300, 2, edit rng)
+  data.add([5000.0, 5000.0], weight: 0.25)
+  plan = Plan(data, 3, 20, edit rng)
+  expect plan.chance(300) == 1.0 and plan.chance(0) < 1.0
+  for _ in 0..50 {
+    stand_in = plan.draw(edit rng)
+    expect stand_in.positions.size == 20 and stand_in.positions[19] == 300
+    expect stand_in.points.point(19) == [5000.0, 5000.0] and stand_in.points.weights[19] == 0.25
+  }
+}
+
+test "a stand-in's cost is the data's cost on average" {
+  var rng = random.new(10), data = scattered(60, 2, edit rng)
+  add_blob(edit data, [90.0, 0.0], 3, edit rng)
+  centers: List<List<F64>> = [[-5.0, 0.0], [each(10.0, 90.0), 3.0]]
+  plan = Plan(data, 2, 12, edit rng)
+  runs = 3000
+  var sum = 0.0
+  for _ in 0..runs { sum += plain_cost(plan.draw(edit rng).points, centers) }
+  expect is_close(sum / F64(runs), plain_cost(data, centers), 0.02)
+}
+
+test "a limit over twice the cluster count leaves no rough group out" (seed: u32) {
+  var rng = random.new(seed)
+  data = scattered(50, 2, edit rng)
+  clusters = rng.between(1, 8)
+  plan = Plan(data, clusters, 2 * clusters + 1, edit rng)
+  expect Set.of(plan.draw(edit rng).positions.map(at => plan.groups[at])).size == clusters
+}
+
+test "a cluster count or a limit below one is refused" {
+  var rng = random.new(11)
+  data = Points(1, [1.0, 2.0])
+  expect Plan(data, each(0, -1), 5, edit rng) fails :no_clusters
+  expect Plan(data, 1, each(0, -1), edit rng) fails :no_room
+}
