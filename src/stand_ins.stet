@@ -83,6 +83,13 @@ pub fn Plan.draw(self, edit rng: random.Rng) -> StandIn fails Problem {
   StandIn { points: @data.subset(positions, weights), positions, data_size: @data.size() }
 }
 
+// Returns a stand-in that has all of the data.
+pub fn whole(data: Points) -> StandIn {
+  claim identical(result.points, data) and result.is_drawn_from(data)
+
+  StandIn { points: data, positions: List.filled_by(data.size(), at => at), data_size: data.size() }
+}
+
 // Whether each of the stand-in's points is the data's point at the position that it gives.
 pub spec fn StandIn.is_drawn_from(self, data: Points) -> Bool {
   @data_size == data.size()

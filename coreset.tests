@@ -1,0 +1,80 @@
+import ./src/samples { add_blob, is_close, plain_cost, scattered }
+
+// A crowd at the origin, and then two groups of five that are far from it.
+fn crowd_and_outposts(crowd_size: Int, edit rng: random.Rng) -> Points {
+  var data = Points(2)
+  add_blob(edit data, [0.0, 0.0], crowd_size, edit rng)
+  add_blob(edit data, [900.0, 0.0], 5, edit rng)
+  add_blob(edit data, [0.0, -700.0], 5, edit rng)
+  data
+}
+
+fn has_both_outposts(stand_in: StandIn) -> Bool {
+  [5, 10].all(from_end => {
+    start = stand_in.data_size - from_end
+    stand_in.positions.any(at => start <= at < start + 5)
+  })
+}
+
+test "data that fits is returned whole, however large its numbers are" {
+  var rng = random.new(1)
+  data = Points.weighted(1, [1e300, -1e300, 1e300], [0.1, 1e308, 1e308])
+  stand_in = summarize(data, 2, each(3, 4, Int.max_value()), edit rng)
+  expect stand_in.points == data and stand_in.positions == [0, 1, 2]
+  expect summarize(Points(3), 2, 5, edit rng).points == Points(3)
+}
+
+test "small distant groups are kept, which a uniform sample of this size would usually miss" {
+  var rng = random.new(each(0..10))
+  data = crowd_and_outposts(5000, edit rng)
+  expect has_both_outposts(summarize(data, each(1, 3), 30, edit rng))
+}
+
+test "the cost is close both for centers that serve the distant groups and for ones that don't" {
+  var rng = random.new(each(0..5))
+  data = crowd_and_outposts(5000, edit rng)
+  stand_in = summarize(data, 3, 500, edit rng)
+  tries: List<List<List<F64>>> = [
+    [[0.0, 0.0], [900.0, 0.0], [0.0, -700.0]],
+    [[-1.0, 0.0], [1.0, 0.0], [900.0, 0.0]],
+    [[50.0, 50.0]],
+  ]
+
+  for centers in tries {
+    expect is_close(cost(stand_in.points, centers), plain_cost(data, centers), 0.1)
+  }
+}
+
+test "a summary is one draw from a plan, and a seed repeats it" {
+  var rng = random.new(2)
+  data = scattered(100, 2, edit rng)
+  limit = each(10, 100)
+  var first = random.new(3), second = random.new(3)
+  expect summarize(data, 4, limit, edit first)
+    == Plan(data, 4, limit, edit second).draw(edit second)
+}
+
+test "points that are all in one place keep their total weight" {
+  var rng = random.new(4)
+  stand_in = summarize(Points(1, List.filled(100, 7.0)), each(1, 500), each(1, 8), edit rng)
+  expect is_close(cost(stand_in.points, [[8.0]]), 100.0)
+}
+
+test "any numbers at all give a stand-in or a refusal" (rows: List<(F64, F64)>, seed: u32) {
+  var data = Points(1), rng = random.new(seed)
+  for (x, weight) in rows {
+    data.add([x], weight.abs()) catch _ { continue }
+  }
+
+  limit = rng.between(1, 4)
+  stand_in = summarize(data, rng.between(1, 4), limit, edit rng) catch :overflow {
+    expect data.coordinates.any(x => x.abs() > 1e100) or data.weights.any(weight => weight > 1e100)
+    return
+  }
+
+  expect stand_in.points.size() == min(limit, data.size())
+  for i, at in stand_in.positions {
+    expect stand_in.points.point(i) == data.point(at)
+      and stand_in.points.weights[i] >= data.weights[at]
+  }
+}
