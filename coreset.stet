@@ -36,3 +36,22 @@ pub fn summarize(data: Points, clusters: Int, limit: Int, edit rng: random.Rng) 
 pub fn cost(points: Points, centers: [List<F64>]) -> F64 fails Problem {
   costs.total(points, centers)
 }
+
+// What some centers cost on all the data, and on its stand-in.
+pub data Comparison { full_cost: F64, stand_in_cost: F64 }
+
+// Returns the difference as a fraction of the full cost, so 0.01 is an error of 1%, either way.
+// Two costs of zero have no error.
+pub fn Comparison.relative_error(self) -> F64 {
+  if @stand_in_cost == @full_cost { 0.0 } else { (@stand_in_cost - @full_cost).abs() / @full_cost }
+}
+
+// Measures a stand-in against the data that it was drawn from.
+pub fn compare(stand_in: StandIn, data: Points, centers: [List<F64>]) -> Comparison fails Problem {
+  // Comparing a merged stand-in with one of its chunks would report an error that isn't there.
+  if data.size() != stand_in.data_size {
+    fail :wrong_data(Mismatch { expected: stand_in.data_size, found: data.size() })
+  }
+
+  Comparison { full_cost: cost(data, centers), stand_in_cost: cost(stand_in.points, centers) }
+}

@@ -78,3 +78,29 @@ test "any numbers at all give a stand-in or a refusal" (rows: List<(F64, F64)>, 
       and stand_in.points.weights[i] >= data.weights[at]
   }
 }
+
+test "a comparison has both costs" {
+  var rng = random.new(5)
+  data = scattered(200, 2, edit rng)
+  stand_in = summarize(data, 2, 20, edit rng)
+  centers: List<List<F64>> = [[1.0, 2.0], [-9.0, 4.0]]
+  comparison = compare(stand_in, data, centers)
+  expect is_close(comparison.full_cost, plain_cost(data, centers))
+  expect is_close(comparison.stand_in_cost, plain_cost(stand_in.points, centers))
+}
+
+test "the error is a fraction of the full cost, either way" {
+  expect Comparison { full_cost: 8.0, stand_in_cost: each(6.0, 10.0) }.relative_error() == 0.25
+  expect Comparison { full_cost: 0.0, stand_in_cost: 0.0 }.relative_error() == 0.0
+}
+
+test "a stand-in isn't compared with data of another shape" {
+  var rng = random.new(6)
+  stand_in = summarize(Points(1, [1.0, 2.0, 3.0]), 1, 2, edit rng)
+  expect compare(stand_in, Points(1, [1.0, 2.0]), [[0.0]]) fails :wrong_data(Mismatch {
+    expected: 3,
+    found: 2,
+  })
+
+  expect compare(stand_in, Points(2, List.filled(6, 0.0)), [[0.0, 0.0]]) fails :wrong_dimensions(_)
+}

@@ -10,6 +10,7 @@ pub type Problem =
   | no_room
   | no_centers
   | bad_center(Int)
+  | wrong_data(Mismatch)
   | overflow
 
 pub data Mismatch { expected: Int, found: Int }
@@ -27,6 +28,8 @@ pub Problem is Shown {
       :no_room => "the size limit has to be at least 1"
       :no_centers => "a cost needs at least one center"
       :bad_center(at) => "center {at} has a coordinate that isn't finite"
+      :wrong_data(count) =>
+        "the stand-in is for {count.expected} points, but the data has {count.found}"
       :overflow => "a cost or a weight is too large for a 64-bit float"
     }
   }
