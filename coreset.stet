@@ -32,6 +32,24 @@ pub fn summarize(data: Points, clusters: Int, limit: Int, edit rng: random.Rng) 
   if plan.size() == data.size() { stand_ins.whole(data) } else { plan.draw(edit rng) }
 }
 
+// Merges the stand-ins of separate chunks into one of at most `limit` points. Its data is the
+// chunks laid end to end, in this order, so that's what its positions refer to.
+pub fn merge(parts: [StandIn], clusters: Int, limit: Int, edit rng: random.Rng) -> StandIn
+    fails Problem {
+  spec total = parts.sum(part => part.points.size())
+  spec is_valid = stand_ins.can_be_merged(parts) and clusters >= 1 and limit >= 1
+
+  claim if is_valid { succeeds or fails :overflow } else { fails }
+  claim if succeeds {
+    result.points.size() == min(limit, total) and result.is_merged_from(parts)
+  }
+
+  claim if is_valid and total <= limit { succeeds and result.is_all_of(parts) }
+
+  joined = stand_ins.join(parts)
+  stand_ins.trace_back(summarize(joined.points, clusters, limit, edit rng), joined)
+}
+
 // Returns the sum of each point's weight times its squared distance to the nearest center.
 pub fn cost(points: Points, centers: [List<F64>]) -> F64 fails Problem {
   costs.total(points, centers)

@@ -104,3 +104,50 @@ test "a stand-in isn't compared with data of another shape" {
 
   expect compare(stand_in, Points(2, List.filled(6, 0.0)), [[0.0, 0.0]]) fails :wrong_dimensions(_)
 }
+
+test "stand-ins that fit together are merged whole, with positions that count through the chunks" {
+  var rng = random.new(7)
+  chunks = [Points.weighted(1, [1.0, 2.0], [0.5, 3.0]), Points(1), Points(1, [9.0])]
+  merged = merge(chunks.map(chunk => summarize(chunk, 1, 5, edit rng)), 1, 3, edit rng)
+  expect merged.points == Points.weighted(1, [1.0, 2.0, 9.0], [0.5, 3.0, 1.0])
+  expect merged.positions == [0, 1, 2] and merged.data_size == 3
+}
+
+// Summarizes the data a chunk at a time, and merges each chunk's stand-in into a running one.
+fn streamed(data: Points, chunk_size: Int, limit: Int, edit rng: random.Rng) -> StandIn {
+  var so_far = summarize(Points(2), 3, limit, edit rng)
+  for index, weights in data.weights.chunks(chunk_size).list() {
+    chunk = Points.weighted(2, data.coordinates.chunk_up_to(index, 2 * chunk_size), weights)
+    so_far = merge([so_far, summarize(chunk, 3, limit, edit rng)], 3, limit, edit rng)
+  }
+
+  so_far
+}
+
+test "merges of merges keep original points, the limit, the distant groups and the cost" {
+  var rng = random.new(each(0..5))
+  data = crowd_and_outposts(5000, edit rng)
+  merged = streamed(data, 1100, 500, edit rng)
+  expect merged.points.size() == 500 and has_both_outposts(merged)
+  for i, at in merged.positions { expect merged.points.point(i) == data.point(at) }
+  expect compare(merged, data, [[0.0, 0.0], [900.0, 0.0], [0.0, -700.0]]).relative_error() < 0.1
+}
+
+test "a merged stand-in's cost is the data's cost on average" {
+  var rng = random.new(8), sum = 0.0
+  data = scattered(60, 2, edit rng)
+  centers: List<List<F64>> = [[-5.0, 0.0], [10.0, 3.0]]
+  runs = 1500
+  for _ in 0..runs {
+    sum += plain_cost(streamed(data, 25, 12, edit rng).points, centers)
+  }
+
+  expect is_close(sum / F64(runs), plain_cost(data, centers), 0.03)
+}
+
+test "a merge of nothing, or of different dimensions, is refused" {
+  var rng = random.new(9)
+  parts = [1, 2].map(dimensions => summarize(Points(dimensions), 1, 5, edit rng))
+  expect merge([], 1, 5, edit rng) fails :nothing_to_merge
+  expect merge(parts, 1, 5, edit rng) fails :wrong_dimensions(Mismatch { expected: 1, found: 2 })
+}

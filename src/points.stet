@@ -103,6 +103,25 @@ internal fn Points.subset(self, positions: [Int], take weights: List<F64>) -> Po
   Points { dimensions: @dimensions, coordinates, weights }
 }
 
+// Adds all of another's points at the end.
+internal fn Points.extend(edit self, other: Points) fails Problem {
+  claim succeeds == (other.dimensions == old @dimensions)
+  claim @dimensions == old @dimensions
+  claim if succeeds {
+    identical(@coordinates, old @coordinates + other.coordinates)
+      and identical(@weights, old @weights + other.weights)
+  }
+
+  claim if succeeds {
+    (every at in 0..(old self).size() { identical(@point(at), (old self).point(at)) })
+      and every at in 0..other.size() { identical(@point((old self).size() + at), other.point(at)) }
+  }
+
+  @check_dimensions(other.dimensions)
+  @coordinates.extend(other.coordinates)
+  @weights.extend(other.weights)
+}
+
 internal fn Points.check_dimensions(self, found: Int) fails Problem {
   if found != @dimensions {
     fail :wrong_dimensions(Mismatch { expected: @dimensions, found })

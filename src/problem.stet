@@ -8,6 +8,7 @@ pub type Problem =
   | bad_weight(Int)
   | no_clusters
   | no_room
+  | nothing_to_merge
   | no_centers
   | bad_center(Int)
   | wrong_data(Mismatch)
@@ -26,6 +27,7 @@ pub Problem is Shown {
       :bad_weight(at) => "the weight of point {at} isn't positive and finite"
       :no_clusters => "the cluster count has to be at least 1"
       :no_room => "the size limit has to be at least 1"
+      :nothing_to_merge => "a merge needs at least one stand-in"
       :no_centers => "a cost needs at least one center"
       :bad_center(at) => "center {at} has a coordinate that isn't finite"
       :wrong_data(count) =>

@@ -90,6 +90,51 @@ pub fn whole(data: Points) -> StandIn {
   StandIn { points: data, positions: List.filled_by(data.size(), at => at), data_size: data.size() }
 }
 
+// Returns a stand-in for the parts' data, laid end to end, that has all of the parts' points.
+pub fn join(parts: [StandIn]) -> StandIn fails Problem {
+  claim succeeds == can_be_merged(parts)
+  claim if succeeds { result.is_all_of(parts) and result.is_merged_from(parts) }
+
+  first = parts.first() else fail :nothing_to_merge
+  var points = Points(first.points.dimensions), positions = List<Int>(), data_size: Size = 0
+  for part in parts {
+    points.extend(part.points)
+    for at in part.positions { positions.push(data_size + at) }
+    data_size += part.data_size
+  }
+
+  StandIn { points, positions, data_size }
+}
+
+// Given a stand-in for `larger`'s points, returns it as one for `larger`'s data.
+pub fn trace_back(take smaller: StandIn, larger: StandIn) -> StandIn {
+  require smaller.data_size == larger.points.size()
+
+  positions = smaller.positions.map(at => larger.positions[at])
+  StandIn { points: take smaller.points, positions, data_size: larger.data_size }
+}
+
+pub spec fn can_be_merged(parts: [StandIn]) -> Bool {
+  parts.size >= 1 and every part in parts { part.points.dimensions == parts[0].points.dimensions }
+}
+
+// Whether the stand-in has all of the parts' points, in order, with their weights unchanged.
+pub spec fn StandIn.is_all_of(self, parts: [StandIn]) -> Bool {
+  identical(@points.coordinates, parts.flat_map(part => part.points.coordinates))
+    and identical(@points.weights, parts.flat_map(part => part.points.weights))
+}
+
+// Whether each of the stand-in's points is a point of one of the parts.
+pub spec fn StandIn.is_merged_from(self, parts: [StandIn]) -> Bool {
+  every i in 0..@points.size() {
+    any part in parts { part.has_point(@points.point(i)) }
+  }
+}
+
+spec fn StandIn.has_point(self, point: [F64]) -> Bool {
+  any i in 0..@points.size() { identical(@points.point(i), point) }
+}
+
 // Whether each of the stand-in's points is the data's point at the position that it gives.
 pub spec fn StandIn.is_drawn_from(self, data: Points) -> Bool {
   @data_size == data.size()
