@@ -1,0 +1,63 @@
+// Times each call on five million points, and fails if a stand-in is wrong at that size.
+
+import coreset { Points, StandIn }
+import random
+
+const size = 5_000_000
+const dimensions = 8
+const clusters = 50
+const limit = 5000
+const chunks = 10
+
+data Wrong { what: Text }
+
+Wrong is Shown {
+  fn text(self) -> Text { @what }
+}
+
+fn timed<T: Owned, E>(name: Str, work: fn() -> T fails E) -> T fails E {
+  start = Clock.monotonic()
+  answer = work()
+  Console.print("  {name}: {(Clock.monotonic() - start).ms()} ms")
+  answer
+}
+
+fn check(stand_in: StandIn, data: Points, centers: [List<F64>]) {
+  if stand_in.points.size() != limit { fail Wrong { what: "the size isn't the limit" } }
+  for i, at in stand_in.positions {
+    if stand_in.points.point(i) != data.point(at) { fail Wrong { what: "point {at} has changed" } }
+  }
+
+  error = timed("compare", () => coreset.compare(stand_in, data, centers)).relative_error()
+  Console.print("  error: {(100.0 * error).to_fixed(2)}%")
+  if error > 0.05 { fail Wrong { what: "the error is over 5%" } }
+}
+
+// The points lie around centers that are about `separation` apart on each axis. A few of those
+// centers have most of the points.
+fn run(separation: F64, edit rng: random.Rng) {
+  centers =
+    List.filled_by(clusters, _ => List.filled_by(dimensions, _ => separation * rng.normal()))
+  var coordinates = List<F64>()
+  for _ in 0..size {
+    for x in centers[rng.below(1 + rng.below(clusters))] { coordinates.push(x + rng.normal()) }
+  }
+
+  data = Points(dimensions, coordinates)
+  check(timed("summarize", () => coreset.summarize(data, clusters, limit, edit rng)), data, centers)
+
+  parts = timed("summarize {chunks} chunks", () => List.filled_by(chunks, index => {
+    chunk = Points(dimensions, data.coordinates.chunk(index, size / chunks * dimensions))
+    coreset.summarize(chunk, clusters, limit, edit rng)
+  }))
+
+  check(timed("merge", () => coreset.merge(parts, clusters, limit, edit rng)), data, centers)
+}
+
+fn main() {
+  var rng = random.new(1)
+  Console.print("Clusters that are well apart")
+  run(20.0, edit rng)
+  Console.print("One cloud, where few distances can be skipped")
+  run(0.1, edit rng)
+}
