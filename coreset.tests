@@ -30,6 +30,12 @@ test "small distant groups are kept, which a uniform sample of this size would u
   expect has_both_outposts(summarize(data, each(1, 3), 30, edit rng))
 }
 
+test "small distant groups are kept even if there are more clusters than the limit has room for" {
+  var rng = random.new(each(0..5))
+  data = crowd_and_outposts(500, edit rng)
+  expect has_both_outposts(summarize(data, each(100, Int.max_value()), 30, edit rng))
+}
+
 test "the cost is close both for centers that serve the distant groups and for ones that don't" {
   var rng = random.new(each(0..5))
   data = crowd_and_outposts(5000, edit rng)

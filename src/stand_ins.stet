@@ -42,7 +42,10 @@ pub fn Plan.new(data: Points, clusters: Int, limit: Int, edit rng: random.Rng) -
     return Plan { data, chances, groups: List.filled(data.size(), 0), group_count: 1 }
   }
 
-  clustering = rough.cluster(data, clusters, edit rng)
+  // Half of the places are shared equally among the groups. With too many groups for each to be
+  // sure of one, a distant group would be as easy to lose as any other.
+  center_count = min(clusters, max(1, (limit - 1) / 2))
+  clustering = rough.cluster(data, center_count, edit rng)
   chances = Chances.in_proportion(importance.scores(data, clustering), limit)
   Plan { data, chances, group_count: clustering.centers.size, groups: take clustering.groups }
 }
