@@ -33,6 +33,7 @@ pub fn Chances.in_proportion(scores: [Score], count: Size) -> Chances {
   var total = open.sum(), places: Int = count
   loop {
     invariant is_partly_shared(scores, count, open, total, places)
+    decreases places
 
     places_before = places
     for at in 0..open.size {
