@@ -72,11 +72,16 @@ pub fn Points.add(edit self, point: [F64], weight: F64 = 1.0) fails Problem {
   @weights.push(weight)
 }
 
-pub fn Points.size(self) -> Size { @weights.size }
+pub fn Points.size(self) -> Size {
+  claim result * @dimensions == @coordinates.size
+
+  @weights.size
+}
 
 // Returns the coordinates of the point at this position.
 pub fn Points.point(self, at: Int) -> [F64] {
   require 0 <= at < @weights.size
+  claim identical(result, @coordinates[at * @dimensions..(at + 1) * @dimensions])
 
   @coordinates.chunk(at, @dimensions)
 }
