@@ -12,3 +12,13 @@
 5. The weights make up for what was left out: for any centers, my stand-in's cost is my data's cost on average.
 6. A small group that's far from the rest isn't lost, as it would be from a uniform sample.
 7. Numbers that make no sense are refused, and never turned into a wrong answer.
+
+## Other rules that a user would notice
+- The number of rough centers is the cluster count, but is kept under half the limit (and at least 1), so that every rough group keeps a point. A cluster count above the limit or the number of points is accepted.
+- A stand-in's points are in their original order. Points in the same place aren't combined.
+- A stand-in's total weight matches the data's on average, and not exactly. It isn't rescaled, since that would bias the cost.
+- Empty data is accepted, and gives an empty stand-in whose cost is 0.
+- `compare` accepts any number of centers, though the chances are meant for up to the cluster count. It refuses data whose size or dimensions aren't the stand-in's, and doesn't check that the points are the same.
+- The relative error is 0 when both costs are 0, and infinite when only the full cost is.
+- Points less than about 1e-162 apart count as being in one place, since their squared distance rounds to 0.
+- `point(at)` and `chance(at)` panic for a position that's out of range, as a list's index does.
