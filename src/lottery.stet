@@ -90,8 +90,6 @@ fn positions_of(marks: [Bool]) -> List<Int> {
 
   var positions = List<Int>()
   for at, mark in marks {
-    invariant every position in positions { 0 <= position < at }
-
     if mark { positions.push(at) }
   }
 

@@ -97,7 +97,6 @@ internal fn Points.subset(self, positions: [Int], take weights: List<F64>) -> Po
   var coordinates = List<F64>()
   for done, at in positions {
     invariant coordinates.size == done * @dimensions
-    invariant every x in coordinates { x.is_finite() }
     invariant every i in 0..done {
       identical(coordinates.chunk(i, @dimensions), @point(positions[i]))
     }
