@@ -34,7 +34,7 @@ fn main() {
 | `cost(points, centers)` | Adds up each point's weight times its squared distance to the nearest center. |
 | `Plan(data, clusters, limit, edit rng)` | The first half of `summarize`. `chance(at)` is a point's chance of being kept, and `draw(edit rng)` draws a stand-in. |
 
-A call fails with a `Problem` for a coordinate that isn't finite, a weight that isn't positive and finite, sizes that don't match, a cluster count or a limit below 1, no centers, nothing to merge, or a cost or a weight that overflows an F64.
+A call fails with a `Problem` for a coordinate that isn't finite, a weight that isn't positive and finite, sizes that don't match, a cluster count or a limit below 1, no centers, nothing to merge, a merge that would stand for more than 2^56 points, or a cost or a weight that overflows an F64.
 
 ## How it works
 1. It spreads rough centers by distance-weighted drawing (k-means++).

@@ -157,3 +157,29 @@ test "a merge of nothing, or of different dimensions, is refused" {
   expect merge([], 1, 5, edit rng) fails :nothing_to_merge
   expect merge(parts, 1, 5, edit rng) fails :wrong_dimensions(Mismatch { expected: 1, found: 2 })
 }
+
+// Merges a stand-in for three points with itself, over and over.
+fn doubled(times: Int, edit rng: random.Rng) -> StandIn {
+  var stand_in = summarize(Points(1, [0.0, 1.0, 2.0]), 1, 2, edit rng)
+  for _ in 0..times { stand_in = merge([stand_in, stand_in], 1, 2, edit rng) }
+  stand_in
+}
+
+test "a merge that would stand for more points than a position can count is refused" {
+  var rng = random.new(10)
+  huge = doubled(54, edit rng)
+  expect huge.data_size == 3 << 54
+  expect merge([huge, huge], 1, each(2, 4), edit rng) fails :too_much_data
+
+  // These sizes add up to more than an Int holds.
+  expect merge(List.filled(200, huge), 1, 2, edit rng) fails :too_much_data
+}
+
+test "a merge can stand for exactly 2^56 points, and no more" {
+  var rng = random.new(11)
+  one = summarize(Points(1, [5.0]), 1, 2, edit rng)
+  var full = one
+  for _ in 0..56 { full = merge([full, full], 1, 2, edit rng) }
+  expect full.data_size == 1 << 56
+  expect merge([full, one], 1, 2, edit rng) fails :too_much_data
+}

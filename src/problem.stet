@@ -9,6 +9,7 @@ pub type Problem =
   | no_clusters
   | no_room
   | nothing_to_merge
+  | too_much_data
   | no_centers
   | bad_center(Int)
   | wrong_data(Mismatch)
@@ -28,6 +29,7 @@ pub Problem is Shown {
       :no_clusters => "the cluster count has to be at least 1"
       :no_room => "the size limit has to be at least 1"
       :nothing_to_merge => "a merge needs at least one stand-in"
+      :too_much_data => "a merge can stand for at most 2^56 points"
       :no_centers => "a cost needs at least one center"
       :bad_center(at) => "center {at} has a coordinate that isn't finite"
       :wrong_data(count) =>

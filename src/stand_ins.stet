@@ -102,6 +102,7 @@ pub fn join(parts: [StandIn]) -> StandIn fails Problem {
   var points = Points(first.points.dimensions), positions = List<Int>(), data_size: Size = 0
   for part in parts {
     points.extend(part.points)
+    if part.data_size > Size.largest() - data_size { fail :too_much_data }
     for at in part.positions { positions.push(data_size + at) }
     data_size += part.data_size
   }
@@ -118,7 +119,9 @@ pub fn trace_back(take smaller: StandIn, larger: StandIn) -> StandIn {
 }
 
 pub spec fn can_be_merged(parts: [StandIn]) -> Bool {
-  parts.size >= 1 and every part in parts { part.points.dimensions == parts[0].points.dimensions }
+  parts.size >= 1
+    and parts.sum(part => part.data_size) <= 1 << 56
+    and every part in parts { part.points.dimensions == parts[0].points.dimensions }
 }
 
 // Whether the stand-in has all of the parts' points, in order, with their weights unchanged.
