@@ -48,7 +48,8 @@ The time grows with points × clusters × dimensions. On four cores, 5 million p
 
 ## What's proved
 These hold for every input and seed, of calls that return.
-- Every point of a stand-in is the data's point at the position given, no position appears twice, and every weight is positive. Every point of a merge is a point of one of the stand-ins that went in.
+- Every point of a stand-in is the data's point at the position given, no position appears twice, and every weight is positive.
+- Every point of a merge is a different point of the stand-ins that went in, and its position is the one it had there plus the sizes of the chunks before. So if those stand-ins were drawn from your chunks, each position finds that point in the chunks laid end to end, after any number of merges.
 - A stand-in has exactly as many points as the limit, or as went in if that's fewer. So does a merge.
 - Data that fits is returned whole with its weights unchanged, and so are stand-ins that fit together.
 - A plan's draw keeps every point whose chance is one, and gives each point that it keeps its weight divided by its chance.
@@ -58,4 +59,4 @@ These hold for every input and seed, of calls that return.
 - **Checked on every call:** no weight or cost that's returned is infinite.
 - **Tested against plain versions:** costs and errors, the rough centers, the bound on each point's share, and the chances that follow from it.
 - **Tested over many draws:** points are kept as often as their chances say, the cost is right on average, and small distant groups are kept.
-- **Tested by example:** `summarize` is one draw from a plan, a merge's positions are right, and an overflow is only reported for huge numbers. That no call panics is tested, and not proved.
+- **Tested by example:** `summarize` is one draw from a plan, and an overflow is only reported for huge numbers. That no call panics is tested, and not proved.

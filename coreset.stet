@@ -46,6 +46,14 @@ pub fn merge(parts: [StandIn], clusters: Int, limit: Int, edit rng: random.Rng) 
 
   claim if is_valid and total <= limit { succeeds and result.is_all_of(parts) }
 
+  // A position never leads to the wrong row. This is summarize's claim, so it carries through any
+  // number of merges.
+  claim if succeeds {
+    every data: Points {
+      if stand_ins.are_drawn_from_chunks(parts, data) { result.is_drawn_from(data) }
+    }
+  }
+
   joined = stand_ins.join(parts)
   stand_ins.trace_back(summarize(joined.points, clusters, limit, edit rng), joined)
 }

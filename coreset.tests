@@ -119,6 +119,29 @@ test "stand-ins that fit together are merged whole, with positions that count th
   expect merged.positions == [0, 1, 2] and merged.data_size == 3
 }
 
+// A chunk's size and its own limit.
+type Chunk { size: Small, limit: Small }
+type Small = Int where 0 <= it <= 8
+
+test "a merge's positions find the rows of uneven chunks" (chunks: List<Chunk>, seed: u32) {
+  // Each point's coordinate is its row's number.
+  var rng = random.new(seed), rows = 0, offered = List<F64>()
+  var parts: List<StandIn> = [summarize(Points(1), 1, 1, edit rng)]
+  for chunk in chunks {
+    data = Points(1, List.filled_by(chunk.size, i => F64(rows + i)))
+    part = summarize(data, 2, chunk.limit + 1, edit rng)
+    offered.extend(part.points.coordinates)
+    parts.push(part)
+    rows += chunk.size
+  }
+
+  merged = merge(parts, 2, rng.between(1, offered.size + 1), edit rng)
+  expect merged.data_size == rows
+  expect merged.points.coordinates == merged.positions.map(at => F64(at))
+  expect merged.points.coordinates.all(row => offered.has(row))
+  expect Set.of(merged.positions).size == merged.points.size()
+}
+
 // Summarizes the data a chunk at a time, and merges each chunk's stand-in into a running one.
 fn streamed(data: Points, chunk_size: Int, limit: Int, edit rng: random.Rng) -> StandIn {
   var so_far = summarize(Points(2), 3, limit, edit rng)

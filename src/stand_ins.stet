@@ -18,7 +18,7 @@ pub type StandIn {
 }
   claim @positions.size == @points.size()
   claim every at in @positions { 0 <= at < @data_size }
-  claim every i in 1..@positions.size { @positions[i - 1] < @positions[i] }
+  claim are_ascending(@positions)
 
 // Each point's chance of being kept. It borrows the points, and can be drawn from many times.
 pub type Plan { data: read Points, chances: Chances, groups: List<Int>, group_count: Size }
@@ -130,15 +130,43 @@ pub spec fn StandIn.is_all_of(self, parts: [StandIn]) -> Bool {
     and identical(@points.weights, parts.flat_map(part => part.points.weights))
 }
 
-// Whether each of the stand-in's points is a point of one of the parts.
+// Whether the stand-in is for the parts' data laid end to end, and each of its points is the one
+// that a part has at that position. No position appears twice, so no point is used twice.
 pub spec fn StandIn.is_merged_from(self, parts: [StandIn]) -> Bool {
-  every i in 0..@points.size() {
-    any part in parts { part.has_point(@points.point(i)) }
+  @data_size == chunk_start(parts, parts.size)
+    and (every part in parts { part.points.dimensions == @points.dimensions })
+    and every i, at in @positions {
+      any index, part in parts {
+        part.has_point(at - chunk_start(parts, index), @points.point(i))
+      }
+    }
+}
+
+// Where a part's chunk begins, when the chunks are laid end to end.
+spec fn chunk_start(parts: [StandIn], index: Int) -> Int {
+  require 0 <= index <= parts.size
+
+  parts[..index].sum(part => part.data_size)
+}
+
+spec fn StandIn.has_point(self, position: Int, point: [F64]) -> Bool {
+  any i, at in @positions { at == position and identical(@points.point(i), point) }
+}
+
+// Whether the parts were drawn from the chunks that this data is made of, in order.
+pub spec fn are_drawn_from_chunks(parts: [StandIn], data: Points) -> Bool {
+  data.size() == chunk_start(parts, parts.size) and every index, part in parts {
+    part.points.dimensions == data.dimensions and every i, at in part.positions {
+      0 <= chunk_start(parts, index) + at < data.size()
+        and identical(part.points.point(i), data.point(chunk_start(parts, index) + at))
+    }
   }
 }
 
-spec fn StandIn.has_point(self, point: [F64]) -> Bool {
-  any i in 0..@points.size() { identical(@points.point(i), point) }
+spec fn are_ascending(positions: [Int]) -> Bool {
+  every later in 0..positions.size {
+    every earlier in 0..later { positions[earlier] < positions[later] }
+  }
 }
 
 // Whether each of the stand-in's points is the data's point at the position that it gives.
