@@ -16,6 +16,7 @@
 ## Other rules that a user would notice
 - The number of rough centers is the cluster count, but is kept under half the limit (and at least 1), so that every rough group keeps a point. A cluster count above the limit or the number of points is accepted.
 - A stand-in's points are in their original order. Points in the same place aren't combined.
+- A merge works out new chances, so a point that was certain to be kept from its chunk may not be certain in the merge.
 - A stand-in's total weight matches the data's on average, and not exactly. It isn't rescaled, since that would bias the cost.
 - Empty data is accepted, and gives an empty stand-in whose cost is 0.
 - `compare` accepts any number of centers, though the chances are meant for up to the cluster count. It refuses data whose size or dimensions aren't the stand-in's, and doesn't check that the points are the same.

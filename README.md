@@ -52,11 +52,11 @@ These hold for every input and seed, of calls that return.
 - Every point of a merge is a different point of the stand-ins that went in, and its position is the one it had there plus the sizes of the chunks before. So if those stand-ins were drawn from your chunks, each position finds that point in the chunks laid end to end, after any number of merges.
 - A stand-in has exactly as many points as the limit, or as went in if that's fewer. So does a merge.
 - Data that fits is returned whole with its weights unchanged, and so are stand-ins that fit together.
-- A plan's draw keeps every point whose chance is one, and gives each point that it keeps its weight divided by its chance.
+- `summarize`, `merge` and a plan's draw keep every point whose chance is one, and give each point that they keep its weight divided by its chance. For `summarize`, the chances are those of a `Plan` made with the same arguments and the generator in the same state. For `merge`, that `Plan` is of all the points that went in, with the weights they had.
 - With valid arguments, `summarize` and `merge` can only fail by reporting an overflow, and never when the points fit.
 
 ## What's only tested or checked
 - **Checked on every call:** no weight or cost that's returned is infinite.
 - **Tested against plain versions:** costs and errors, the rough centers, the bound on each point's share, and the chances that follow from it.
 - **Tested over many draws:** points are kept as often as their chances say, the cost is right on average, and small distant groups are kept.
-- **Tested by example:** `summarize` is one draw from a plan, and an overflow is only reported for huge numbers. That no call panics is tested, and not proved.
+- **Tested on generated inputs:** `summarize` gives the very points that its plan's draw would, and an overflow is only reported for huge numbers. That no call panics is tested, and not proved.

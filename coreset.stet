@@ -28,7 +28,13 @@ pub fn summarize(data: Points, clusters: Int, limit: Int, edit rng: random.Rng) 
     succeeds and identical(result.points, data)
   }
 
+  // The chances are those that a caller would see in a Plan, given the same generator.
+  claim if succeeds {
+    result.follows(stand_ins.plan_for(data, clusters, limit, old rng))
+  }
+
   plan = Plan(data, clusters, limit, edit rng)
+  prove every weight in data.weights { identical(weight, weight / 1.0) }
   if plan.size() == data.size() { stand_ins.whole(data) } else { plan.draw(edit rng) }
 }
 
@@ -52,6 +58,12 @@ pub fn merge(parts: [StandIn], clusters: Int, limit: Int, edit rng: random.Rng) 
     every data: Points {
       if stand_ins.are_drawn_from_chunks(parts, data) { result.is_drawn_from(data) }
     }
+  }
+
+  // The chances are those of a Plan for all the parts' points, given the same generator.
+  claim if succeeds {
+    all = stand_ins.join(parts)
+    result.follows_through(stand_ins.plan_for(all.points, clusters, limit, old rng), all)
   }
 
   joined = stand_ins.join(parts)

@@ -51,13 +51,26 @@ test "the cost is close both for centers that serve the distant groups and for o
   }
 }
 
-test "a summary is one draw from a plan, and a seed repeats it" {
-  var rng = random.new(2)
+test "a summary is one draw from a plan, and a seed repeats it" (seed: u32) {
+  var rng = random.new(seed)
   data = scattered(100, 2, edit rng)
-  limit = each(10, 100)
-  var first = random.new(3), second = random.new(3)
-  expect summarize(data, 4, limit, edit first)
-    == Plan(data, 4, limit, edit second).draw(edit second)
+  limit = each(1, 10, 99, 100)
+  var same_rng = copy rng
+  expect summarize(data, 4, limit, edit rng)
+    == Plan(data, 4, limit, edit same_rng).draw(edit same_rng)
+}
+
+test "a point whose chance is one comes through a summary and a merge with its own weight" (
+  seed: u32,
+) {
+  var rng = random.new(seed), data = scattered(200, 2, edit rng)
+  data.add([5000.0, 5000.0], weight: 0.25)
+  stand_in = summarize(data, 3, 20, edit rng)
+  expect stand_in.positions[19] == 200 and stand_in.points.weights[19] == 0.25
+
+  other = summarize(scattered(100, 2, edit rng), 3, 20, edit rng)
+  merged = merge([other, stand_in], 3, 20, edit rng)
+  expect merged.positions[19] == 300 and merged.points.weights[19] == 0.25
 }
 
 test "points that are all in one place keep their total weight" {

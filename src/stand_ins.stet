@@ -33,7 +33,9 @@ pub fn Plan.new(data: Points, clusters: Int, limit: Int, edit rng: random.Rng) -
   }
 
   claim if clusters < 1 or limit < 1 { fails } else { succeeds or fails :overflow }
-  claim if clusters >= 1 and limit >= max(1, data.size()) { succeeds }
+  claim if clusters >= 1 and limit >= max(1, data.size()) {
+    succeeds and every at in 0..data.size() { result.chance(at) == 1.0 }
+  }
 
   if clusters < 1 { fail :no_clusters }
   if limit < 1 { fail :no_room }
@@ -48,6 +50,12 @@ pub fn Plan.new(data: Points, clusters: Int, limit: Int, edit rng: random.Rng) -
   clustering = rough.cluster(data, center_count, edit rng)
   chances = Chances.in_proportion(importance.scores(data, clustering), limit)
   Plan { data, chances, group_count: clustering.centers.size, groups: take clustering.groups }
+}
+
+// Returns the plan that a generator in this state leads to. It's for claims, which can't edit one.
+pub fn plan_for(data: Points, clusters: Int, limit: Int, rng: random.Rng) -> Plan fails Problem {
+  var own_rng = copy rng
+  Plan(data, clusters, limit, edit own_rng)
 }
 
 // How many points a draw keeps.
@@ -65,19 +73,7 @@ pub fn Plan.chance(self, at: Int) -> F64 {
 pub fn Plan.draw(self, edit rng: random.Rng) -> StandIn fails Problem {
   claim succeeds or fails :overflow
   claim if succeeds {
-    result.points.size() == @size() and result.is_drawn_from(@data)
-  }
-
-  claim if succeeds {
-    every at in 0..@data.size() {
-      if @chance(at) == 1.0 { result.positions.has(at) }
-    }
-  }
-
-  claim if succeeds {
-    every i, at in result.positions {
-      identical(result.points.weights[i], @data.weights[at] / @chance(at))
-    }
+    result.points.size() == @size() and result.is_drawn_from(@data) and result.follows(self)
   }
 
   positions = lottery.draw(@chances, @groups, @group_count, edit rng)
@@ -89,6 +85,7 @@ pub fn Plan.draw(self, edit rng: random.Rng) -> StandIn fails Problem {
 // Returns a stand-in that has all of the data.
 pub fn whole(data: Points) -> StandIn {
   claim identical(result.points, data) and result.is_drawn_from(data)
+  claim every at in 0..data.size() { result.positions[at] == at and result.positions.has(at) }
 
   StandIn { points: data, positions: List.filled_by(data.size(), at => at), data_size: data.size() }
 }
@@ -116,6 +113,29 @@ pub fn trace_back(take smaller: StandIn, larger: StandIn) -> StandIn {
 
   positions = smaller.positions.map(at => larger.positions[at])
   StandIn { points: take smaller.points, positions, data_size: larger.data_size }
+}
+
+// Whether the stand-in has every point whose chance is one, and each of its points has its own
+// weight divided by its chance.
+pub spec fn StandIn.follows(self, plan: Plan) -> Bool {
+  @data_size == plan.data.size()
+    and (every at in 0..@data_size {
+      if plan.chance(at) == 1.0 { @positions.has(at) }
+    })
+    and every i, at in @positions {
+      identical(@points.weights[i], plan.data.weights[at] / plan.chance(at))
+    }
+}
+
+// The same, of a merge. The plan is for the points of `joined`, and counts its positions in those.
+pub spec fn StandIn.follows_through(self, plan: Plan, joined: StandIn) -> Bool {
+  joined.points.size() == plan.data.size() and every j, position in joined.positions {
+    (plan.chance(j) < 1.0 or @positions.has(position)) and every i, at in @positions {
+      if at == position {
+        identical(@points.weights[i], joined.points.weights[j] / plan.chance(j))
+      }
+    }
+  }
 }
 
 pub spec fn can_be_merged(parts: [StandIn]) -> Bool {
