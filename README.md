@@ -54,6 +54,7 @@ These hold for every input and seed, of calls that return.
 - Data that fits is returned whole with its weights unchanged, and so are stand-ins that fit together.
 - `summarize`, `merge` and a plan's draw keep every point whose chance is one, and give each point that they keep its weight divided by its chance. For `summarize`, the chances are those of a `Plan` made with the same arguments and the generator in the same state. For `merge`, that `Plan` is of all the points that went in, with the weights they had.
 - With valid arguments, `summarize` and `merge` can only fail by reporting an overflow, and never when the points fit.
+- `cost` and `compare` never panic. They refuse centers that are missing, aren't finite or have the wrong dimensions, and `compare` refuses data of the wrong size. Otherwise they can only fail by reporting an overflow. A comparison's two numbers are what `cost` gives for the data and for the stand-in.
 
 ## What's only tested or checked
 - **Checked on every call:** no weight or cost that's returned is infinite.

@@ -72,6 +72,10 @@ pub fn merge(parts: [StandIn], clusters: Int, limit: Int, edit rng: random.Rng) 
 
 // Returns the sum of each point's weight times its squared distance to the nearest center.
 pub fn cost(points: Points, centers: [List<F64>]) -> F64 fails Problem {
+  claim never panics
+  claim if are_centers_for(centers, points) { succeeds or fails :overflow } else { fails }
+  claim if succeeds { result.is_finite() }
+
   costs.total(points, centers)
 }
 
@@ -86,10 +90,27 @@ pub fn Comparison.relative_error(self) -> F64 {
 
 // Measures a stand-in against the data that it was drawn from.
 pub fn compare(stand_in: StandIn, data: Points, centers: [List<F64>]) -> Comparison fails Problem {
+  spec is_valid = data.size() == stand_in.data_size
+    and are_centers_for(centers, data)
+    and are_centers_for(centers, stand_in.points)
+
+  claim never panics
+  claim if is_valid { succeeds or fails :overflow } else { fails }
+  claim if succeeds {
+    identical(result.full_cost, cost(data, centers))
+      and identical(result.stand_in_cost, cost(stand_in.points, centers))
+  }
+
   // Comparing a merged stand-in with one of its chunks would report an error that isn't there.
   if data.size() != stand_in.data_size {
     fail :wrong_data(Mismatch { expected: stand_in.data_size, found: data.size() })
   }
 
   Comparison { full_cost: cost(data, centers), stand_in_cost: cost(stand_in.points, centers) }
+}
+
+spec fn are_centers_for(centers: [List<F64>], points: Points) -> Bool {
+  centers.size >= 1 and every center in centers {
+    center.size == points.dimensions and center.all(x => x.is_finite())
+  }
 }

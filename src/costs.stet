@@ -16,6 +16,7 @@ type Row = [F64; lanes]
 
 // Returns the sum of each point's weight times its squared distance to the nearest center.
 pub fn total(points: Points, centers: [List<F64>]) -> F64 fails Problem {
+  claim never panics
   claim if succeeds { result.is_finite() }
 
   if centers.is_empty() { fail :no_centers }
@@ -38,6 +39,8 @@ pub fn total(points: Points, centers: [List<F64>]) -> F64 fails Problem {
 // Returns a row for each dimension of each batch. The last center is repeated to fill its batch,
 // which changes no point's nearest distance.
 fn in_batches(centers: [List<F64>], dimensions: Int) -> List<Row> {
+  proved require every center in centers { center.size == dimensions }
+
   var rows = List<Row>()
   for batch in centers.chunks(lanes) {
     for axis in 0..dimensions {
@@ -51,6 +54,8 @@ fn in_batches(centers: [List<F64>], dimensions: Int) -> List<Row> {
 }
 
 simd fn range_cost(points: Points, start: Int, end: Int, rows: [Row]) -> F64 {
+  proved require 0 <= start and end <= points.size()
+
   var sum = 0.0
   for at in start..end {
     point = points.point(at)
