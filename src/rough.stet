@@ -16,10 +16,20 @@ pub data Clustering {
   distances: List<F64>,  // Each point's squared distance to its center.
 }
 
+// Whether every point has a distance and a group, and every group a center.
+pub spec fn Clustering.is_of(self, points: Points) -> Bool {
+  @groups.size == points.size()
+    and @distances.size == points.size()
+    and (every at in @centers { 0 <= at < points.size() })
+    and every group in @groups { 0 <= group < max(1, @centers.size) }
+}
+
 // Draws the first center by weight, and each later one by weight times squared distance to the
 // centers so far. It stops short of `count` if every point already lies on a center.
 pub fn cluster(points: Points, count: Int, edit rng: random.Rng) -> Clustering fails Problem {
   require count >= 1, points.size() >= 1
+  claim never panics
+  claim if succeeds { result.is_of(points) and 1 <= result.centers.size <= count }
 
   var clustering = Clustering {
     centers: [],
@@ -29,6 +39,9 @@ pub fn cluster(points: Points, count: Int, edit rng: random.Rng) -> Clustering f
 
   var next = draw_by(points.weights, edit rng)
   for drawn in 1..=count {
+    invariant clustering.is_of(points) and 0 <= next < points.size()
+    invariant clustering.centers.size == drawn - 1
+
     block_costs = clustering.add_center(points, next)
     cost = math.sum(block_costs)
     if not cost.is_finite() { fail :overflow }
@@ -48,6 +61,10 @@ pub fn cluster(points: Points, count: Int, edit rng: random.Rng) -> Clustering f
 
 // Makes the point at `position` a center, and returns what each block of points now costs.
 fn Clustering.add_center(edit self, points: Points, position: Int) -> List<F64> {
+  proved require @is_of(points) and 0 <= position < points.size()
+  claim @is_of(points) and @centers.size == old @centers.size + 1
+  claim result.size == points.size().ceil_div(block_size)
+
   center = points.point(position)
   new_group = @centers.size
   @centers.push(position)
@@ -60,10 +77,14 @@ fn Clustering.add_center(edit self, points: Points, position: Int) -> List<F64> 
   edit all_distances = @distances[..]
   var block_costs = List.filled(points.size().ceil_div(block_size), 0.0)
   parallel.each_index(block_costs.size, block => {
+    invariant every group in all_groups { 0 <= group <= new_group }
+
     edit groups = all_groups.chunk_up_to(block, block_size)
     edit distances = all_distances.chunk_up_to(block, block_size)
     start = block * block_size
     for i in 0..distances.size {
+      invariant every group in groups { 0 <= group <= new_group }
+
       if distances[i] <= safe_distances[groups[i]] { continue }
       distance = squared_distance(points.point(start + i), center)
       if distance < distances[i] { (groups[i], distances[i]) = (new_group, distance) }
