@@ -17,6 +17,8 @@ data Outcome { kept: Int?, waiting: Entrant }
 // groups first, so each group keeps the sum of its chances, rounded up or down.
 pub fn draw(chances: Chances, groups: [Int], group_count: Size, edit rng: random.Rng) -> List<Int> {
   require groups.size == chances.tickets.size
+  proved require every group in groups { 0 <= group < group_count }
+  claim never panics
   claim result.size == chances.count
   claim every at in result { 0 <= at < chances.tickets.size }
   claim every i in 1..result.size { result[i - 1] < result[i] }

@@ -15,6 +15,7 @@ pub type Points {
 
 // Returns points that each weigh 1. With two dimensions, `coordinates` is [x0, y0, x1, y1, …].
 pub fn Points.new(dimensions: Int, take coordinates: List<F64> = []) -> Points fails Problem {
+  claim never panics
   claim succeeds == are_whole_points(dimensions, old coordinates)
   claim if succeeds {
     result.dimensions == dimensions
@@ -32,6 +33,7 @@ pub fn Points.weighted(
   take coordinates: List<F64>,
   take weights: List<F64>,
 ) -> Points fails Problem {
+  claim never panics
   claim succeeds
     == (are_whole_points(dimensions, old coordinates)
       and (old coordinates).size == (old weights).size * dimensions
@@ -53,6 +55,7 @@ pub fn Points.weighted(
 
 // Adds a point at the end. A point that's refused changes nothing.
 pub fn Points.add(edit self, point: [F64], weight: F64 = 1.0) fails Problem {
+  claim never panics
   claim succeeds
     == (point.size == old @dimensions
       and point.all(x => x.is_finite())
@@ -81,6 +84,7 @@ pub fn Points.size(self) -> Size {
 // Returns the coordinates of the point at this position.
 pub fn Points.point(self, at: Int) -> [F64] {
   require 0 <= at < @weights.size
+  claim never panics
   claim identical(result, @coordinates[at * @dimensions..(at + 1) * @dimensions])
 
   @coordinates.chunk(at, @dimensions)

@@ -22,7 +22,8 @@ pub type StandIn {
 
 // Each point's chance of being kept. It borrows the points, and can be drawn from many times.
 pub type Plan { data: read Points, chances: Chances, groups: List<Int>, group_count: Size }
-  claim @chances.tickets.size == @data.size()
+  claim @chances.tickets.size == @data.size() and @groups.size == @data.size()
+  claim every group in @groups { 0 <= group < @group_count }
 
 // Works out the chances for a stand-in of at most `limit` points, to be tried with up to `clusters`
 // centers.
@@ -64,6 +65,7 @@ pub fn Plan.size(self) -> Size { @chances.count }
 // Returns the chance that a draw keeps the point at this position.
 pub fn Plan.chance(self, at: Int) -> F64 {
   require 0 <= at < @data.size()
+  claim never panics
   claim 0.0 < result <= 1.0
 
   @chances.of(at)
@@ -71,6 +73,7 @@ pub fn Plan.chance(self, at: Int) -> F64 {
 
 // Draws a stand-in. Each point that's kept has its weight divided by its chance.
 pub fn Plan.draw(self, edit rng: random.Rng) -> StandIn fails Problem {
+  claim never panics
   claim succeeds or fails :overflow
   claim if succeeds {
     result.points.size() == @size() and result.is_drawn_from(@data) and result.follows(self)
@@ -92,6 +95,7 @@ pub fn whole(data: Points) -> StandIn {
 
 // Returns a stand-in for the parts' data, laid end to end, that has all of the parts' points.
 pub fn join(parts: [StandIn]) -> StandIn fails Problem {
+  claim never panics
   claim succeeds == can_be_merged(parts)
   claim if succeeds { result.is_all_of(parts) and result.is_merged_from(parts) }
 
