@@ -47,17 +47,18 @@ The error is random, and shrinks with about the square root of the limit. Allow 
 The time grows with points × clusters × dimensions. On four cores, 5 million points in 8 dimensions with 50 clusters take about 0.8 s to summarize (test/large.stet).
 
 ## What's proved
-These hold for every input and seed, of calls that return.
+These hold for every input and seed, as long as memory doesn't run out.
+- No call panics, apart from `point(at)` and `chance(at)` with a position that's out of range, and the one check on importances that's listed below.
 - Every point of a stand-in is the data's point at the position given, no position appears twice, and every weight is positive.
 - Every point of a merge is a different point of the stand-ins that went in, and its position is the one it had there plus the sizes of the chunks before. So if those stand-ins were drawn from your chunks, each position finds that point in the chunks laid end to end, after any number of merges.
 - A stand-in has exactly as many points as the limit, or as went in if that's fewer. So does a merge.
 - Data that fits is returned whole with its weights unchanged, and so are stand-ins that fit together.
 - `summarize`, `merge` and a plan's draw keep every point whose chance is one, and give each point that they keep its weight divided by its chance. For `summarize`, the chances are those of a `Plan` made with the same arguments and the generator in the same state. For `merge`, that `Plan` is of all the points that went in, with the weights they had.
 - With valid arguments, `summarize` and `merge` can only fail by reporting an overflow, and never when the points fit.
-- `cost` and `compare` never panic. They refuse centers that are missing, aren't finite or have the wrong dimensions, and `compare` refuses data of the wrong size. Otherwise they can only fail by reporting an overflow. A comparison's two numbers are what `cost` gives for the data and for the stand-in.
+- `cost` and `compare` refuse centers that are missing, aren't finite or have the wrong dimensions, and `compare` refuses data of the wrong size. Otherwise they can only fail by reporting an overflow. A comparison's two numbers are what `cost` gives for the data and for the stand-in.
 
 ## What's only tested or checked
-- **Checked on every call:** no weight or cost that's returned is infinite.
+- **Checked on every call:** no weight or cost that's returned is infinite. The points' importances (the bounds of step 2) are each under 2, and add up to at most 4. If they didn't, `summarize`, `merge` and `Plan` would panic. That they add up to 1, or to a half when there's no cost to share, is tested on floats from the smallest to the largest.
 - **Tested against plain versions:** costs and errors, the rough centers, the bound on each point's share, and the chances that follow from it.
 - **Tested over many draws:** points are kept as often as their chances say, the cost is right on average, and small distant groups are kept.
-- **Tested on generated inputs:** `summarize` gives the very points that its plan's draw would, and an overflow is only reported for huge numbers. That no call panics is tested, and not proved.
+- **Tested on generated inputs:** `summarize` gives the very points that its plan's draw would, and an overflow is only reported for huge numbers.

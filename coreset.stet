@@ -3,8 +3,11 @@
 
 pub module
 
+must only panic explicitly
+
 import random
 import ./src/costs
+import ./src/importance { importances_are_wrong }
 import ./src/points
 import ./src/problem
 import ./src/stand_ins
@@ -19,6 +22,7 @@ pub type Mismatch = problem.Mismatch
 // that already fits is returned whole. To see each point's chance, make a Plan and draw from that.
 pub fn summarize(data: Points, clusters: Int, limit: Int, edit rng: random.Rng) -> StandIn
     fails Problem {
+  claim never panics except [importances_are_wrong]
   claim if clusters < 1 or limit < 1 { fails } else { succeeds or fails :overflow }
   claim if succeeds {
     result.points.size() == min(limit, data.size()) and result.is_drawn_from(data)
@@ -45,6 +49,7 @@ pub fn merge(parts: [StandIn], clusters: Int, limit: Int, edit rng: random.Rng) 
   spec total = parts.sum(part => part.points.size())
   spec is_valid = stand_ins.can_be_merged(parts) and clusters >= 1 and limit >= 1
 
+  claim never panics except [importances_are_wrong]
   claim if is_valid { succeeds or fails :overflow } else { fails }
   claim if succeeds {
     result.points.size() == min(limit, total) and result.is_merged_from(parts)

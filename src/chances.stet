@@ -1,6 +1,6 @@
 // Turns scores into each point's chance of being kept.
 
-import ./importance { Score, full_score }
+import ./importance { Score, max_total_score }
 
 // A point's chance is its tickets divided by `whole`. Chances are exact fractions so that they add
 // up to exactly `count`, which is how many points a draw keeps. `whole` is small enough that only a
@@ -9,7 +9,7 @@ pub type Chances {
   pub readonly tickets: List<Int>,
   pub readonly whole: Int,
   pub readonly count: Size,
-} where 1 <= whole <= 4 * full_score
+} where 1 <= whole <= max_total_score
   claim every held in @tickets { 1 <= held <= @whole }
   claim @tickets.sum() == @count * @whole
 
@@ -25,6 +25,8 @@ pub fn Chances.certain(count: Size) -> Chances {
 // more than one place gets one, and the others share what it leaves.
 pub fn Chances.in_proportion(scores: [Score], count: Size) -> Chances {
   require 1 <= count < scores.size
+  proved require scores.sum() <= max_total_score
+  claim never panics
   claim result.count == count and result.tickets.size == scores.size
   claim any factor: Int { are_capped_multiples(result, scores, factor) }
 
@@ -82,7 +84,7 @@ spec fn is_partly_shared(
 ) -> Bool {
   open.size == scores.size
     and total == open.sum()
-    and total >= 1
+    and 1 <= total <= scores.sum()
     and places >= 1
     and places + open.count(score => score == 0) == count
     and every at, score in scores {

@@ -1,3 +1,4 @@
+import ./importance { full_score }
 import ./samples { is_close }
 
 fn listed(chances: Chances) -> List<F64> {

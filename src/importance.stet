@@ -21,10 +21,18 @@ pub const full_score = 1 << 48
 
 pub type Score = Int where 1 <= it <= 2 * full_score
 
+// Scores add up to about `full_score`, and at most 1 more for each point, so this has room to
+// spare.
+pub const max_total_score = 4 * full_score
+
 // Returns each point's importance as a score. It's rounded up, so that no point is left with no
 // chance at all.
 pub fn scores(points: Points, clustering: Clustering) -> List<Score> fails Problem {
-  claim if succeeds { result.size == points.size() }
+  proved require clustering.is_of(points) and clustering.centers.size >= 1
+  claim never panics except [importances_are_wrong]
+  claim if succeeds {
+    result.size == points.size() and result.sum() <= max_total_score
+  }
 
   count = clustering.centers.size
   var group_weights = List.filled(count, 0.0), group_costs = List.filled(count, 0.0)
@@ -36,12 +44,15 @@ pub fn scores(points: Points, clustering: Clustering) -> List<Score> fails Probl
   total_cost = math.sum(group_costs)
   if not total_cost.is_finite() { fail :overflow }
   group_shares = group_costs.map(cost => share(cost, total_cost) / 3.0 + 0.5 / F64(count))
-  List.filled_by(points.size(), at => {
+  found = List.filled_by(points.size(), at => {
     weight = points.weights[at]
     group = clustering.groups[at]
     own_share = share(weight * clustering.distances[at], total_cost) / 6.0
     to_score(own_share + weight / group_weights[group] * group_shares[group])
   })
+
+  if found.sum(score => i128(score)) > max_total_score { importances_are_wrong() }
+  found
 }
 
 // When every point lies on a center there's no cost to share, and only the weights count.
@@ -49,4 +60,13 @@ fn share(cost: F64, total: F64) -> F64 {
   if total > 0.0 { cost / total } else { 0.0 }
 }
 
-fn to_score(importance: F64) -> Score { Int(importance * F64(full_score)) + 1 }
+fn to_score(importance: F64) -> Score {
+  scaled = (importance * F64(full_score)).to_int(0, 2 * full_score - 1) else importances_are_wrong()
+  scaled + 1
+}
+
+// The package's only panic. That importances are fractions which add up to about 1 depends on how
+// floats of every size round, which the prover can't follow, so it's checked on every call.
+pub fn importances_are_wrong() -> never {
+  panic("importances are fractions that add up to about 1")
+}

@@ -40,6 +40,30 @@ test "points that are all in one place matter by their weights, and none scores 
   expect is_close(F64(found[1]), 3.0 * F64(found[0])) and found[2] == 1
 }
 
+// From the smallest float to the largest, with those whose squares just underflow or overflow.
+const magnitudes = [5e-324, 1e-310, 1e-162, 2e-162, 1e-150, 1.0, 3.0, 1e150, 6e153, 1e300, 1.7e308]
+
+// This is what the proof that nothing panics has to assume.
+test "importances add up to 1, or to a half if there's no cost, for numbers of any size" (
+  seed: u32,
+) {
+  var rng = random.new(seed)
+  for _ in 0..20 {
+    places = rng.sample(magnitudes, 2) + [0.0]
+    weights = rng.sample(magnitudes, 2)
+    var points = Points(1)
+    for _ in 0..rng.between(1, 12) {
+      sign = if rng.chance(0.5) { 1.0 } else { -1.0 }
+      points.add([sign * places[rng.below(3)]], weights[rng.below(2)])
+    }
+
+    clustering = rough.cluster(points, rng.between(1, 4), edit rng) catch :overflow { continue }
+    found = importances(points, clustering) catch :overflow { continue }
+    has_cost = math.dot(points.weights, clustering.distances) > 0.0
+    expect is_close(math.sum(found), if has_cost { 1.0 } else { 0.5 }, 1e-9)
+  }
+}
+
 // The costs are added in another order here, so they can overflow when the clustering's didn't.
 test "a total cost that overflows is refused" {
   points = Points(1, [0.0, 1e154, -1e154])

@@ -29,6 +29,7 @@ pub type Plan { data: read Points, chances: Chances, groups: List<Int>, group_co
 // centers.
 pub fn Plan.new(data: Points, clusters: Int, limit: Int, edit rng: random.Rng) -> Plan
     fails Problem {
+  claim never panics except [importance.importances_are_wrong]
   claim if succeeds {
     identical(result.data, data) and result.size() == min(limit, data.size())
   }
