@@ -3,6 +3,7 @@
 ## Open questions about the spec
 - **Which clustering cost?** SPEC.md doesn't say. It's taken to be that of k-means: each point's weight times its squared Euclidean distance to the nearest center, added up.
 - **May a point have a weight of zero?** It couldn't be both "returned whole" and kept "with a positive weight", so it's refused on the way in.
+- **How surely must a distant group be kept?** SPEC.md only says that remote points are favored, and no limit has room for every small group. So rule 6 bounds the risk, and doesn't rule it out. Five points that are 20 away from a crowd of 50,000 with a spread of 1 are usually lost at a limit of 30.
 
 ## Rules that must always hold
 1. Every point in my stand-in is one of my own points, and has a positive weight.
@@ -10,7 +11,7 @@
 3. If my data already fits, I get all of it back, with its weights unchanged.
 4. A point whose calculated chance reaches one is always kept.
 5. The weights make up for what was left out: for any centers, my stand-in's cost is my data's cost on average.
-6. A small group that's far from the rest isn't lost, as it would be from a uniform sample.
+6. However few points a group has, its weight and its distance from the rest earn it the chances that README.md gives under "Small distant groups". If they add up to m, it's lost in at most e^-m of the draws.
 7. Numbers that make no sense are refused, and never turned into a wrong answer.
 
 ## Other rules that a user would notice

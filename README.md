@@ -1,6 +1,6 @@
 # coreset: small stand-ins for big data
 
-A Stet package that draws a small weighted subset of your points, a *stand-in*, whose k-means cost is close to that of all of them. Cluster the stand-in instead of the data. Unlike a uniform sample, it favors remote points, so small distant groups survive.
+A Stet package that draws a small weighted subset of your points, a *stand-in*, whose k-means cost is close to that of all of them. Cluster the stand-in instead of the data. Unlike a uniform sample, it favors remote points, so a small distant group is far likelier to survive. "Small distant groups" below says how likely.
 
 Add it to your project with `stet add PATH/TO/THIS/FOLDER acme/coreset`, under any scope you like. It needs no permissions.
 
@@ -46,6 +46,21 @@ The error is random, and shrinks with about the square root of the limit. Allow 
 
 The time grows with points × clusters × dimensions. On four cores, 5 million points in 8 dimensions with 50 clusters take about 0.8 s to summarize (test/large.stet).
 
+## Small distant groups
+A group can be lost, if it's light or near and the limit is small. This is what you can count on, for any group of points:
+- **A group whose chances add up to m is lost in at most e^-m of the draws,** which is under 1% for m = 5. More exactly, the risk is at most the product of `1 - chance(at)` over its points, so it's never lost if one of them has a chance of one. To check a group that you know of, make a `Plan`, read its chances, and draw from that plan.
+- **Weight and distance earn those chances.** Say that the group weighs w in all, and is at least D from every other point. Unless one of its points has a chance of one, m is at least the smaller of `limit × w × D² / (6 × C)` and `limit / (2 × clusters)`. C is the data's cost for the rough centers. That's random, but on average it's at most twice the cost of one center at the data's mean.
+
+So for the same promise, a group that's half as far away needs four times the limit. Take 50,000 points with a spread of 1, two groups of 5, and 3 clusters. These are the draws that lose at least one of the groups (test/distant_groups.stet):
+
+| Distance from the crowd's center | Limit 30 | Limit 300 | Limit 3,000 |
+|-|-|-|-|
+| 20 | 99% | 24% | none of 1,000 |
+| 100 | 5% | none of 1,000 | none of 1,000 |
+| 700 | none of 1,000 | none of 1,000 | none of 1,000 |
+
+A merge that drops points is another draw, from the points that went in, so it adds a risk of its own.
+
 ## What's proved
 These hold for every input and seed, as long as memory doesn't run out.
 - No call panics, apart from `point(at)` and `chance(at)` with a position that's out of range, and the one check on importances that's listed below.
@@ -60,5 +75,5 @@ These hold for every input and seed, as long as memory doesn't run out.
 ## What's only tested or checked
 - **Checked on every call:** no weight or cost that's returned is infinite. The points' importances (the bounds of step 2) are each under 2, and add up to at most 4. If they didn't, `summarize`, `merge` and `Plan` would panic. That they add up to 1, or to a half when there's no cost to share, is tested on floats from the smallest to the largest.
 - **Tested against plain versions:** costs and errors, the rough centers, the bound on each point's share, and the chances that follow from it.
-- **Tested over many draws:** points are kept as often as their chances say, the cost is right on average, and small distant groups are kept.
-- **Tested on generated inputs:** `summarize` gives the very points that its plan's draw would, and an overflow is only reported for huge numbers.
+- **Tested over many draws:** points are kept as often as their chances say, the cost is right on average, no set of points is lost more often than its chances allow, and the table of lost groups above.
+- **Tested on generated inputs:** a group's chances add up to what its weight and distance promise, `summarize` gives the very points that its plan's draw would, and an overflow is only reported for huge numbers.

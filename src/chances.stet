@@ -30,6 +30,11 @@ pub fn Chances.in_proportion(scores: [Score], count: Size) -> Chances {
   claim result.count == count and result.tickets.size == scores.size
   claim any factor: Int { are_capped_multiples(result, scores, factor) }
 
+  // Sharing never costs a point anything: it's certain, or has at least its share of the places.
+  claim every at, held in result.tickets {
+    held == result.whole or held * scores.sum() >= count * scores[at] * result.whole
+  }
+
   // `open` has the scores of the points that don't have a place of their own, and 0 for the rest.
   var open: List<Int> = scores.map(score => Int(score))
   var total = open.sum(), places: Int = count
@@ -86,6 +91,7 @@ spec fn is_partly_shared(
     and total == open.sum()
     and 1 <= total <= scores.sum()
     and places >= 1
+    and places * scores.sum() >= count * total
     and places + open.count(score => score == 0) == count
     and every at, score in scores {
       open[at] == score or (open[at] == 0 and score * places >= total)

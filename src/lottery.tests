@@ -33,6 +33,33 @@ test "each point is kept as often as its chance says" {
   }
 }
 
+// Meetings could give each point its chance, and still keep or drop several points together.
+test "no set of points is lost more often than if each point were drawn by itself" {
+  chances = Chances.in_proportion([1, 9, 4, 5, 2, 7, 3, 6], each(1, 3, 4))
+  groups = each([0, 0, 0, 0, 0, 0, 0, 0], [0, 1, 2, 0, 1, 0, 0, 3])
+
+  // A set of points is a number with a bit for each.
+  var rng = random.new(9), times_drawn = List.filled(256, 0)
+  runs = 10_000
+  for _ in 0..runs {
+    times_drawn[draw(chances, groups, 4, edit rng).sum(at => 1 << at)] += 1
+  }
+
+  for set in 1..256 {
+    var risk = 1.0, lost = 0
+    for at in 0..8 {
+      if (set & (1 << at)) != 0 { risk *= 1.0 - chances.of(at) }
+    }
+
+    for drawn, times in times_drawn {
+      if (drawn & set) == 0 { lost += times }
+    }
+
+    allowed = risk * F64(runs)
+    expect F64(lost) <= allowed + 4.0 * (allowed * (1.0 - risk)).sqrt()
+  }
+}
+
 test "each group keeps the sum of its chances, rounded up or down" (sizes: List<u8>, seed: u32) {
   var rng = random.new(seed)
   scores: List<Score> = (sizes + [0, 9]).map(size => Score(Int(size) + 1))

@@ -1,4 +1,5 @@
-import ./samples { add_blob, is_close, plain_cost, scattered }
+import math
+import ./samples { add_blob, is_close, plain_cost, plain_distance, scattered }
 
 test "a point whose chance reaches one is in every draw, with its own weight" {
   var rng = random.new(9), data = scattered(300, 2, edit rng)
@@ -29,6 +30,36 @@ test "a limit over twice the cluster count leaves no rough group out" (seed: u32
   clusters = rng.between(1, 8)
   plan = Plan(data, clusters, 2 * clusters + 1, edit rng)
   expect Set.of(plan.draw(edit rng).positions.map(at => plan.groups[at])).size == clusters
+}
+
+// The rule for distant groups in README.md, with its w, D and C.
+test "a group's chances add up to what its weight and its distance promise" (seed: u32) {
+  var rng = random.new(seed), data = scattered(rng.between(5, 60), 2, edit rng)
+  start = data.size()
+  place = [20.0 + (3.0 * rng.normal()).exp(), 0.0]
+  spread = (2.0 * rng.normal()).exp()
+  weight = (3.0 * rng.normal()).exp()
+  for _ in 0..rng.between(1, 30) { data.add(place.map(x => x + spread * rng.normal()), weight) }
+
+  group = List.filled_by(data.size() - start, i => start + i)
+  var squared_gap = F64.infinity()
+  for inside in group {
+    for outside in 0..start {
+      squared_gap = min(squared_gap, plain_distance(data.point(inside), data.point(outside)))
+    }
+  }
+
+  clusters = rng.between(1, 4)
+  limit = rng.between(1, 30)
+  var same_rng = copy rng
+  plan = Plan(data, clusters, limit, edit rng)
+  clustering = rough.cluster(data, plan.group_count, edit same_rng)
+  centers = clustering.centers.map(at => copy data.point(at))
+  pull = weight * F64(group.size) * squared_gap / (6.0 * plain_cost(data, centers))
+  promised = F64(limit) * min(pull, 0.5 / F64(clusters))
+
+  chances = group.map(at => plan.chance(at))
+  expect chances.has(1.0) or math.sum(chances) >= promised * (1.0 - 1e-9)
 }
 
 test "a cluster count or a limit below one is refused" {
