@@ -111,6 +111,8 @@ test "a comparison has both costs" {
 test "the error is a fraction of the full cost, either way" {
   expect Comparison { full_cost: 8.0, stand_in_cost: each(6.0, 10.0) }.relative_error() == 0.25
   expect Comparison { full_cost: 0.0, stand_in_cost: 0.0 }.relative_error() == 0.0
+  expect Comparison { full_cost: 1e-300, stand_in_cost: 2e-300 }.relative_error() == 1.0
+  expect Comparison { full_cost: 0.0, stand_in_cost: 1.0 }.relative_error() == F64.infinity()
 }
 
 test "a stand-in isn't compared with data of another shape" {

@@ -27,4 +27,5 @@ test "a cost that overflows is refused, but a distance that isn't used may overf
   points = Points(1, [1.0])
   expect total(points, [[1e200]]) fails :overflow
   expect total(points, [[1e200], [3.0]]) == 4.0
+  expect total(Points.weighted(1, [1.0], [F64.max_value()]), [[0.0]]) == F64.max_value()
 }

@@ -40,6 +40,23 @@ test "a lone point in a later block is found, and then there's nothing left to d
   expect centers.size == 2 and centers[1] == points.size() - 1
 }
 
+test "a point's own weight counts in a later block too" {
+  // The first center is all but sure to be at 0. The other three places then cost 1, 1 and 8.
+  var points = Points.weighted(1, List.filled(block_size, 0.0), List.filled(block_size, 1e9))
+  points.add([1.0], weight: 1.0)
+  for _ in 1..block_size { points.add([0.0]) }
+  points.add([2.0], weight: 0.25)
+  points.add([-1.0], weight: 8.0)
+
+  var rng = random.new(6), counts = Map<Int, Int>()
+  runs = 300
+  for _ in 0..runs { counts.increment(cluster(points, 2, edit rng).centers[1]) }
+  for (at, chance) in [(block_size, 0.1), (2 * block_size, 0.1), (2 * block_size + 1, 0.8)] {
+    expected = chance * F64(runs)
+    expect (F64(counts.get(at) else 0) - expected).abs() < 4.0 * (expected * (1.0 - chance)).sqrt()
+  }
+}
+
 test "distances or weights that overflow are refused" {
   var rng = random.new(5)
   expect cluster(Points(1, [-1e200, 1e200]), each(1, 2), edit rng) fails :overflow

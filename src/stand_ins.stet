@@ -39,6 +39,10 @@ pub fn Plan.new(data: Points, clusters: Int, limit: Int, edit rng: random.Rng) -
     succeeds and every at in 0..data.size() { result.chance(at) == 1.0 }
   }
 
+  claim if succeeds {
+    result.group_count <= clusters and 2 * result.group_count < max(3, limit)
+  }
+
   if clusters < 1 { fail :no_clusters }
   if limit < 1 { fail :no_room }
   if data.size() <= limit {
@@ -76,6 +80,7 @@ pub fn Plan.chance(self, at: Int) -> F64 {
 pub fn Plan.draw(self, edit rng: random.Rng) -> StandIn fails Problem {
   claim never panics
   claim succeeds or fails :overflow
+  claim succeeds or any at, weight in @data.weights { not (weight / @chance(at)).is_finite() }
   claim if succeeds {
     result.points.size() == @size() and result.is_drawn_from(@data) and result.follows(self)
   }

@@ -62,6 +62,24 @@ test "a group's chances add up to what its weight and its distance promise" (see
   expect chances.has(1.0) or math.sum(chances) >= promised * (1.0 - 1e-9)
 }
 
+test "a weight that overflows when it's divided by its chance is refused" {
+  // The light point has nearly all of the cost, and so takes a sixth of the heavy one's chance.
+  var rng = random.new(12)
+  data = Points.weighted(1, [0.0, 1.0], [1.7e308, 1.0])
+  plan = Plan(data, 1, 1, edit rng)
+  var refusals = 0
+  for _ in 0..60 {
+    stand_in = plan.draw(edit rng) catch :overflow {
+      refusals += 1
+      continue
+    }
+
+    expect stand_in.positions == [1]
+  }
+
+  expect refusals > 30
+}
+
 test "a cluster count or a limit below one is refused" {
   var rng = random.new(11)
   data = Points(1, [1.0, 2.0])
