@@ -72,7 +72,11 @@ pub fn merge(parts: [StandIn], clusters: Int, limit: Int, edit rng: random.Rng) 
   }
 
   joined = stand_ins.join(parts)
-  stand_ins.trace_back(summarize(joined.points, clusters, limit, edit rng), joined)
+  smaller = summarize(joined.points, clusters, limit, edit rng)
+
+  // Without this step, the claim about parts that fit needs the prover's longer search.
+  prove if total <= limit { smaller.is_all_of(parts) }
+  stand_ins.trace_back(smaller, joined)
 }
 
 // Returns the sum of each point's weight times its squared distance to the nearest center.

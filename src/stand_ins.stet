@@ -104,6 +104,9 @@ pub fn join(parts: [StandIn]) -> StandIn fails Problem {
   claim never panics
   claim succeeds == can_be_merged(parts)
   claim if succeeds { result.is_all_of(parts) and result.is_merged_from(parts) }
+  claim if succeeds {
+    result.points.size() == parts.sum(part => part.points.size())
+  }
 
   first = parts.first() else fail :nothing_to_merge
   var points = Points(first.points.dimensions), positions = List<Int>(), data_size: Size = 0
