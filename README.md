@@ -64,13 +64,16 @@ A merge that drops points is another draw, from the points that went in, so it a
 ## What's proved
 These hold for every input and seed, as long as memory doesn't run out.
 - No call panics, apart from `point(at)` and `chance(at)` with a position that's out of range, and the one check on importances that's listed below.
+- `Points` accepts exactly the finite coordinates and positive, finite weights whose sizes match, and stores them unchanged.
 - Every point of a stand-in is the data's point at the position given, no position appears twice, and every weight is positive.
 - Every point of a merge is a different point of the stand-ins that went in, and its position is the one it had there plus the sizes of the chunks before. So if those stand-ins were drawn from your chunks, each position finds that point in the chunks laid end to end, after any number of merges.
 - A stand-in has exactly as many points as the limit, or as went in if that's fewer. So does a merge.
 - Data that fits is returned whole with its weights unchanged, and so are stand-ins that fit together.
 - `summarize`, `merge` and a plan's draw keep every point whose chance is one, and give each point that they keep its weight divided by its chance. For `summarize`, the chances are those of a `Plan` made with the same arguments and the generator in the same state. For `merge`, that `Plan` is of all the points that went in, with the weights they had.
-- With valid arguments, `summarize` and `merge` can only fail by reporting an overflow, and never when the points fit.
+- With valid arguments, `summarize` and `merge` can only fail by reporting an overflow, and never when the points fit. With any others they fail.
 - `cost` and `compare` refuse centers that are missing, aren't finite or have the wrong dimensions, and `compare` refuses data of the wrong size. Otherwise they can only fail by reporting an overflow. A comparison's two numbers are what `cost` gives for the data and for the stand-in.
+
+The proofs stop at the chances: they don't say that those are good ones, or that the draw is fair. So all that's said about accuracy and distant groups is only tested, as is that every call comes to an end.
 
 ## What's only tested or checked
 - **Checked on every call:** no weight or cost that's returned is infinite. The points' importances (the bounds of step 2) are each under 2, and add up to at most 4. If they didn't, `summarize`, `merge` and `Plan` would panic. That they add up to 1, or to a half when there's no cost to share, is tested on floats from the smallest to the largest.

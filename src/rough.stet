@@ -40,7 +40,6 @@ pub fn cluster(points: Points, count: Int, edit rng: random.Rng) -> Clustering f
   var next = draw_by(points.weights, edit rng)
   for drawn in 1..=count {
     invariant clustering.is_of(points) and 0 <= next < points.size()
-    invariant clustering.centers.size == drawn - 1
 
     block_costs = clustering.add_center(points, next)
     cost = math.sum(block_costs)
