@@ -36,6 +36,14 @@ test "small distant groups are kept even if there are more clusters than the lim
   expect has_both_outposts(summarize(data, each(100, Int.max_value()), 30, edit rng))
 }
 
+test "a remote point is kept even if every point's cost is too small for a float" {
+  (unit, weight) = each((1e-16, 1e-300), (1e-170, 1.0))
+  var rng = random.new(1), data = Points(1)
+  for _ in 0..500 { data.add([unit * rng.normal()], weight) }
+  data.add([unit * 1000.0], weight)
+  expect summarize(data, 2, 20, edit rng).positions.has(500)
+}
+
 test "the cost is close both for centers that serve the distant groups and for ones that don't" {
   var rng = random.new(each(0..5))
   data = crowd_and_outposts(5000, edit rng)
