@@ -19,6 +19,15 @@ pub fn scattered(count: Size, dimensions: Size, edit rng: random.Rng) -> Points 
   points
 }
 
+// Returns the same points in other units. The factors are powers of two, so nothing is rounded.
+pub fn rescale(points: Points, length_exponent: Int, weight_exponent: Int) -> Points {
+  Points.weighted(
+    points.dimensions,
+    points.coordinates.map(x => x.ldexp(length_exponent)),
+    points.weights.map(weight => weight.ldexp(weight_exponent)),
+  )
+}
+
 pub fn plain_distance(a: [F64], b: [F64]) -> F64 {
   var sum = 0.0
   for axis, x in a { sum += (x - b[axis]).powi(2) }

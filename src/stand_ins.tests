@@ -1,5 +1,5 @@
 import math
-import ./samples { add_blob, is_close, plain_cost, plain_distance, scattered }
+import ./samples { add_blob, is_close, plain_cost, plain_distance, rescale, scattered }
 
 test "a point whose chance reaches one is in every draw, with its own weight" {
   var rng = random.new(9), data = scattered(300, 2, edit rng)
@@ -60,6 +60,20 @@ test "a group's chances add up to what its weight and its distance promise" (see
 
   chances = group.map(at => plan.chance(at))
   expect chances.has(1.0) or math.sum(chances) >= promised * (1.0 - 1e-9)
+}
+
+test "the chances don't depend on the units of the coordinates or the weights" (seed: u32) {
+  var rng = random.new(seed), data = scattered(rng.between(5, 40), 2, edit rng)
+  data.add([rng.normal().exp() * 100.0, 0.0])
+  clusters = rng.between(1, 4)
+  limit = rng.between(1, data.size() - 1)
+  rng_for_plans = copy rng
+  plan = plan_for(data, clusters, limit, rng_for_plans)
+  for _ in 0..20 {
+    rescaled = rescale(data, rng.between(-990, 200), rng.between(-990, 500))
+    other = plan_for(rescaled, clusters, limit, rng_for_plans)
+    for at in 0..data.size() { expect is_close(other.chance(at), plan.chance(at)) }
+  }
 }
 
 test "a weight that overflows when it's divided by its chance is refused" {
