@@ -22,5 +22,5 @@
 - Empty data is accepted, and gives an empty stand-in whose cost is 0.
 - `compare` accepts any number of centers, though the chances are meant for up to the cluster count. It refuses data whose size or dimensions aren't the stand-in's, and doesn't check that the points are the same.
 - The relative error is 0 when both costs are 0, and infinite when only the full cost is.
-- Points less than about 1e-162 apart count as being in one place, since their squared distance rounds to 0.
+- The chances don't depend on the units of the coordinates or the weights, however small those are. But within one dataset, a point's cost may count as nothing if it's under about 1e-200 of the largest weight times the square of the largest coordinate.
 - `point(at)` and `chance(at)` panic for a position that's out of range, as a list's index does.

@@ -130,6 +130,15 @@ internal fn Points.extend(edit self, other: Points) fails Problem {
   @weights.extend(other.weights)
 }
 
+// Returns the same points in units where their costs don't round to 0, or none if neither their
+// coordinates nor their weights are tiny.
+internal fn Points.magnified(self) -> Points? {
+  claim if result is some(points) { points.size() == @size() }
+
+  if not are_tiny(@coordinates) and not are_tiny(@weights) { return none }
+  Points { dimensions: @dimensions, coordinates: magnify(@coordinates), weights: magnify(@weights) }
+}
+
 internal fn Points.check_dimensions(self, found: Int) fails Problem {
   if found != @dimensions {
     fail :wrong_dimensions(Mismatch { expected: @dimensions, found })
@@ -141,6 +150,17 @@ fn count_points(dimensions: Int, coordinates: [F64]) -> Size fails Problem {
   if coordinates.size % dimensions != 0 { fail :partial_point }
   if coordinates.find_where(x => not x.is_finite()) is some(at) { fail :bad_point(at / dimensions) }
   coordinates.size / dimensions
+}
+
+fn are_tiny(numbers: [F64]) -> Bool {
+  numbers.all(x => x.abs() < 1e-30) and numbers.any(x => x != 0.0)
+}
+
+// The factor is a power of two, so nothing is rounded. Tiny numbers stay far below 1, so a cost
+// that was finite stays finite.
+fn magnify(take numbers: List<F64>) -> List<F64> {
+  while are_tiny(numbers) { numbers = numbers.map(x => x * F64(1 << 50)) }
+  numbers
 }
 
 fn is_weight(weight: F64) -> Bool { weight > 0.0 and weight.is_finite() }

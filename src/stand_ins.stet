@@ -53,8 +53,12 @@ pub fn Plan.new(data: Points, clusters: Int, limit: Int, edit rng: random.Rng) -
   // Half of the places are shared equally among the groups. With too many groups for each to be
   // sure of one, a distant group would be as easy to lose as any other.
   center_count = min(clusters, max(1, (limit - 1) / 2))
-  clustering = rough.cluster(data, center_count, edit rng)
-  chances = Chances.in_proportion(importance.scores(data, clustering), limit)
+
+  // Only the costs' proportions matter, so any units will do in which they don't round to 0.
+  magnified = data.magnified()
+  points = magnified else data
+  clustering = rough.cluster(points, center_count, edit rng)
+  chances = Chances.in_proportion(importance.scores(points, clustering), limit)
   Plan { data, chances, group_count: clustering.centers.size, groups: take clustering.groups }
 }
 

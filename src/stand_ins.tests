@@ -76,6 +76,13 @@ test "the chances don't depend on the units of the coordinates or the weights" (
   }
 }
 
+test "the smallest weights are accepted with the largest distances, and with none" {
+  var rng = random.new(13)
+  far = each(0.0, 1.3e154)
+  data = Points.weighted(1, List.filled_by(100, at => F64(at % 2) * far), List.filled(100, 5e-324))
+  expect is_close(Plan(data, 2, 10, edit rng).chance(0), 0.1)
+}
+
 test "a weight that overflows when it's divided by its chance is refused" {
   // The light point has nearly all of the cost, and so takes a sixth of the heavy one's chance.
   var rng = random.new(12)
