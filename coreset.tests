@@ -123,6 +123,16 @@ test "the error is a fraction of the full cost, either way" {
   expect Comparison { full_cost: 0.0, stand_in_cost: 1.0 }.relative_error() == F64.infinity()
 }
 
+test "a poor stand-in isn't called perfect because its costs are too small for a float" {
+  var rng = random.new(12)
+  (unit, weight) = each((1e-16, 1e-300), (1e-170, 1e300))
+  data = Points.weighted(1, [0.0, unit], [weight, weight])
+
+  // Whichever point is kept, it costs nothing or twice what the data does.
+  comparison = compare(summarize(data, 1, 1, edit rng), data, [[0.0]]) catch _ { return }
+  expect comparison.relative_error() > 0.5
+}
+
 test "a stand-in isn't compared with data of another shape" {
   var rng = random.new(6)
   stand_in = summarize(Points(1, [1.0, 2.0, 3.0]), 1, 2, edit rng)
