@@ -19,6 +19,9 @@ pub fn total(points: Points, centers: [List<F64>]) -> F64 fails Problem {
   claim never panics
   claim if succeeds { result.is_finite() }
 
+  // Centers are never called perfect unless they are.
+  claim if succeeds and result == 0.0 { are_on_centers(points, centers) }
+
   if centers.is_empty() { fail :no_centers }
   for at, center in centers {
     points.check_dimensions(center.size)
@@ -85,4 +88,10 @@ simd fn range_cost(points: Points, start: Int, end: Int, rows: [Row]) -> F64 {
   }
 
   sum
+}
+
+pub spec fn are_on_centers(points: Points, centers: [List<F64>]) -> Bool {
+  every at in 0..points.size() {
+    any center in centers { points.point(at) == center }
+  }
 }

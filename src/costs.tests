@@ -1,6 +1,6 @@
 import random
 import ./problem { Mismatch }
-import ./samples { is_close, plain_cost, random_places, scattered }
+import ./samples { is_close, plain_cost, random_places, rescale, scattered }
 
 test "each point costs its weight times its squared distance to the nearest center" {
   points = Points.weighted(2, [3.0, 4.0, 10.0, 1.0, 10.0, 0.0], [2.0, 5.0, 9.0])
@@ -28,4 +28,24 @@ test "a cost that overflows is refused, but a distance that isn't used may overf
   expect total(points, [[1e200]]) fails :overflow
   expect total(points, [[1e200], [3.0]]) == 4.0
   expect total(Points.weighted(1, [1.0], [F64.max_value()]), [[0.0]]) == F64.max_value()
+}
+
+// The cost in ordinary units is the reference, since the plain version underflows as easily.
+test "in any units, a cost is right, or it's refused and is near the smallest floats" (seed: u32) {
+  var rng = random.new(seed)
+  points = scattered(rng.between(1, 20), 2, edit rng)
+  centers = random_places(rng.between(1, 3), 2, edit rng)
+  cost = plain_cost(points, centers)
+  for _ in 0..50 {
+    length_exponent = rng.between(-700, 0)
+    weight_exponent = rng.between(-990, 990)
+    exponent = 2 * length_exponent + weight_exponent
+    moved = centers.map(center => center.map(x => x.ldexp(length_exponent)))
+    found = total(rescale(points, length_exponent, weight_exponent), moved) catch _ {
+      expect cost.ldexp(min(exponent, 2 * length_exponent)) < 1e-300
+      continue
+    }
+
+    expect is_close(found.ldexp(-exponent), cost)
+  }
 }
