@@ -21,6 +21,7 @@
 - A stand-in's total weight matches the data's on average, and not exactly. It isn't rescaled, since that would bias the cost.
 - Empty data is accepted, and gives an empty stand-in whose cost is 0.
 - `compare` accepts any number of centers, though the chances are meant for up to the cluster count. It refuses data whose size or dimensions aren't the stand-in's, and doesn't check that the points are the same.
+- `cost` and `compare` refuse a cost that's too small to be trusted: one under about 2e-308, or under that times the weight of a point that isn't on a center. A cost that's truly 0 is accepted.
 - The relative error is 0 when both costs are 0, and infinite when only the full cost is.
 - The chances don't depend on the units of the coordinates or the weights, however small those are. But within one dataset, a point's cost may count as nothing if it's under about 1e-200 of the largest weight times the square of the largest coordinate.
 - `point(at)` and `chance(at)` panic for a position that's out of range, as a list's index does.

@@ -34,7 +34,7 @@ fn main() {
 | `cost(points, centers)` | Adds up each point's weight times its squared distance to the nearest center. |
 | `Plan(data, clusters, limit, edit rng)` | The first half of `summarize`. `chance(at)` is a point's chance of being kept, and `draw(edit rng)` draws a stand-in. |
 
-A call fails with a `Problem` for a coordinate that isn't finite, a weight that isn't positive and finite, sizes that don't match, a cluster count or a limit below 1, no centers, nothing to merge, a merge that would stand for more than 2^56 points, or a cost or a weight that overflows an F64.
+A call fails with a `Problem` for a coordinate that isn't finite, a weight that isn't positive and finite, sizes that don't match, a cluster count or a limit below 1, no centers, nothing to merge, a merge that would stand for more than 2^56 points, a squared distance, a cost or a total weight that overflows an F64, or, in `cost` and `compare`, a cost that underflows one.
 
 ## How it works
 1. It spreads rough centers by distance-weighted drawing (k-means++).
@@ -71,12 +71,12 @@ These hold for every input and seed, as long as memory doesn't run out.
 - Data that fits is returned whole with its weights unchanged, and so are stand-ins that fit together.
 - `summarize`, `merge` and a plan's draw keep every point whose chance is one, and give each point that they keep its weight divided by its chance. For `summarize`, the chances are those of a `Plan` made with the same arguments and the generator in the same state. For `merge`, that `Plan` is of all the points that went in, with the weights they had.
 - With valid arguments, `summarize` and `merge` can only fail by reporting an overflow, and never when the points fit. With any others they fail.
-- `cost` and `compare` refuse centers that are missing, aren't finite or have the wrong dimensions, and `compare` refuses data of the wrong size. Otherwise they can only fail by reporting an overflow. A comparison's two numbers are what `cost` gives for the data and for the stand-in.
+- `cost` and `compare` refuse centers that are missing, aren't finite or have the wrong dimensions, and `compare` refuses data of the wrong size. Otherwise they can only fail by reporting an overflow or an underflow. A comparison's two numbers are what `cost` gives for the data and for the stand-in.
 
 The proofs stop at the chances: they don't say that those are good ones, or that the draw is fair. So all that's said about accuracy and distant groups is only tested, as is that every call comes to an end.
 
 ## What's only tested or checked
-- **Checked on every call:** no weight or cost that's returned is infinite. The points' importances (the bounds of step 2) are each under 2, and add up to at most 4. If they didn't, `summarize`, `merge` and `Plan` would panic. That they add up to 1, or to a half when there's no cost to share, is tested on floats from the smallest to the largest.
+- **Checked on every call:** no weight or cost that's returned is infinite, and a cost is only 0 if every point is on a center. The points' importances (the bounds of step 2) are each under 2, and add up to at most 4. If they didn't, `summarize`, `merge` and `Plan` would panic. That they add up to 1, or to a half when there's no cost to share, is tested on floats from the smallest to the largest.
 - **Tested against plain versions:** costs and errors, the rough centers, the bound on each point's share, and the chances that follow from it.
 - **Tested over many draws:** points are kept as often as their chances say, the cost is right on average, no set of points is lost more often than its chances allow, and the table of lost groups above.
-- **Tested on generated inputs:** a group's chances add up to what its weight and distance promise, `summarize` gives the very points that its plan's draw would, and an overflow is only reported for huge numbers.
+- **Tested on generated inputs:** a group's chances add up to what its weight and distance promise, `summarize` gives the very points that its plan's draw would, the chances and the costs are right in any units, an overflow is only reported for huge numbers, and an underflow for tiny ones.

@@ -6,7 +6,7 @@ pub module
 must only panic explicitly
 
 import random
-import ./src/costs
+import ./src/costs { are_centers_for, are_on_centers }
 import ./src/importance { importances_are_wrong }
 import ./src/points
 import ./src/problem
@@ -82,8 +82,17 @@ pub fn merge(parts: [StandIn], clusters: Int, limit: Int, edit rng: random.Rng) 
 // Returns the sum of each point's weight times its squared distance to the nearest center.
 pub fn cost(points: Points, centers: [List<F64>]) -> F64 fails Problem {
   claim never panics
-  claim if are_centers_for(centers, points) { succeeds or fails :overflow } else { fails }
+  claim if are_centers_for(centers, points) {
+    succeeds or fails :overflow or fails :underflow
+  } else {
+    fails
+  }
+
   claim if succeeds { result.is_finite() }
+
+  // Centers are never called perfect unless they are, and then the cost isn't refused as too small.
+  claim if succeeds and result == 0.0 { are_on_centers(points, centers) }
+  claim if fails :underflow { not are_on_centers(points, centers) }
 
   costs.total(points, centers)
 }
@@ -104,7 +113,7 @@ pub fn compare(stand_in: StandIn, data: Points, centers: [List<F64>]) -> Compari
     and are_centers_for(centers, stand_in.points)
 
   claim never panics
-  claim if is_valid { succeeds or fails :overflow } else { fails }
+  claim if is_valid { succeeds or fails :overflow or fails :underflow } else { fails }
   claim if succeeds {
     identical(result.full_cost, cost(data, centers))
       and identical(result.stand_in_cost, cost(stand_in.points, centers))
@@ -116,10 +125,4 @@ pub fn compare(stand_in: StandIn, data: Points, centers: [List<F64>]) -> Compari
   }
 
   Comparison { full_cost: cost(data, centers), stand_in_cost: cost(stand_in.points, centers) }
-}
-
-spec fn are_centers_for(centers: [List<F64>], points: Points) -> Bool {
-  centers.size >= 1 and every center in centers {
-    center.size == points.dimensions and center.all(x => x.is_finite())
-  }
 }

@@ -129,8 +129,7 @@ test "a poor stand-in isn't called perfect because its costs are too small for a
   data = Points.weighted(1, [0.0, unit], [weight, weight])
 
   // Whichever point is kept, it costs nothing or twice what the data does.
-  comparison = compare(summarize(data, 1, 1, edit rng), data, [[0.0]]) catch _ { return }
-  expect comparison.relative_error() > 0.5
+  expect compare(summarize(data, 1, 1, edit rng), data, [[0.0]]) fails :underflow
 }
 
 test "a stand-in isn't compared with data of another shape" {

@@ -17,9 +17,13 @@ type Row = [F64; lanes]
 // Returns the sum of each point's weight times its squared distance to the nearest center.
 pub fn total(points: Points, centers: [List<F64>]) -> F64 fails Problem {
   claim never panics
-  claim if succeeds { result.is_finite() }
+  claim if are_centers_for(centers, points) {
+    succeeds or fails :overflow or fails :underflow
+  } else {
+    fails
+  }
 
-  // Centers are never called perfect unless they are.
+  claim if succeeds { result.is_finite() }
   claim if succeeds and result == 0.0 { are_on_centers(points, centers) }
 
   if centers.is_empty() { fail :no_centers }
@@ -36,7 +40,22 @@ pub fn total(points: Points, centers: [List<F64>]) -> F64 fails Problem {
 
   sum = math.sum(sums)
   if not sum.is_finite() { fail :overflow }
+  if has_underflowed(sum, points, centers) { fail :underflow }
   sum
+}
+
+// Below the smallest normal float, a squared distance or a point's cost loses digits. That's
+// harmless unless the whole sum is as small as that, or as that times the point's weight.
+fn has_underflowed(sum: F64, points: Points, centers: [List<F64>]) -> Bool {
+  claim if sum == 0.0 { result or are_on_centers(points, centers) }
+  claim if result { not are_on_centers(points, centers) }
+
+  for at, weight in points.weights {
+    is_too_small = sum < F64.smallest_normal() or sum < F64.smallest_normal() * weight
+    if is_too_small and not centers.any(center => points.point(at) == center) { return true }
+  }
+
+  false
 }
 
 // Returns a row for each dimension of each batch. The last center is repeated to fill its batch,
@@ -88,6 +107,12 @@ simd fn range_cost(points: Points, start: Int, end: Int, rows: [Row]) -> F64 {
   }
 
   sum
+}
+
+pub spec fn are_centers_for(centers: [List<F64>], points: Points) -> Bool {
+  centers.size >= 1 and every center in centers {
+    center.size == points.dimensions and center.all(x => x.is_finite())
+  }
 }
 
 pub spec fn are_on_centers(points: Points, centers: [List<F64>]) -> Bool {

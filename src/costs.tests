@@ -30,6 +30,13 @@ test "a cost that overflows is refused, but a distance that isn't used may overf
   expect total(Points.weighted(1, [1.0], [F64.max_value()]), [[0.0]]) == F64.max_value()
 }
 
+test "an underflow is only refused if it could change the cost" {
+  expect total(Points(1, [1e-200]), [[0.0]]) fails :underflow
+  expect total(Points(1, [1e-200, 1e-150]), [[0.0]]) == 1e-150 * 1e-150
+  expect total(Points.weighted(1, [0.0, 1.0], [1e308, 1e-300]), [[0.0]]) == 1e-300
+  expect total(Points.weighted(1, [-0.0, 1e-200], [1e300, 5e-324]), [[1e-200], [0.0]]) == 0.0
+}
+
 // The cost in ordinary units is the reference, since the plain version underflows as easily.
 test "in any units, a cost is right, or it's refused and is near the smallest floats" (seed: u32) {
   var rng = random.new(seed)
@@ -41,7 +48,7 @@ test "in any units, a cost is right, or it's refused and is near the smallest fl
     weight_exponent = rng.between(-990, 990)
     exponent = 2 * length_exponent + weight_exponent
     moved = centers.map(center => center.map(x => x.ldexp(length_exponent)))
-    found = total(rescale(points, length_exponent, weight_exponent), moved) catch _ {
+    found = total(rescale(points, length_exponent, weight_exponent), moved) catch :underflow {
       expect cost.ldexp(min(exponent, 2 * length_exponent)) < 1e-300
       continue
     }

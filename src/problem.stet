@@ -14,6 +14,7 @@ pub type Problem =
   | bad_center(Int)
   | wrong_data(Mismatch)
   | overflow
+  | underflow
 
 pub data Mismatch { expected: Int, found: Int }
 
@@ -35,6 +36,7 @@ pub Problem is Shown {
       :wrong_data(count) =>
         "the stand-in is for {count.expected} points, but the data has {count.found}"
       :overflow => "a cost or a weight is too large for a 64-bit float"
+      :underflow => "a cost or a squared distance is too small for a 64-bit float"
     }
   }
 }
