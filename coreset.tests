@@ -123,6 +123,11 @@ test "the error is a fraction of the full cost, either way" {
   expect Comparison { full_cost: 0.0, stand_in_cost: 1.0 }.relative_error() == F64.infinity()
 }
 
+test "chunks' costs that overflow as they're added up aren't called a perfect match" {
+  comparison = Comparison { full_cost: 1e308 + 0.9e308, stand_in_cost: 1.7e308 + 1.7e308 }
+  expect comparison.relative_error() != 0.0
+}
+
 test "a poor stand-in isn't called perfect because its costs are too small for a float" {
   var rng = random.new(12)
   (unit, weight) = each((1e-16, 1e-300), (1e-170, 1e300))
