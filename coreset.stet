@@ -103,6 +103,10 @@ pub data Comparison { full_cost: F64, stand_in_cost: F64 }
 // Returns the difference as a fraction of the full cost, so 0.01 is an error of 1%, either way.
 // Two costs of zero have no error.
 pub fn Comparison.relative_error(self) -> F64 {
+  claim never panics
+  claim succeeds == [@full_cost, @stand_in_cost].all(x => x >= 0.0 and x.is_finite())
+  claim if succeeds { result >= 0.0 }
+
   if @stand_in_cost == @full_cost { 0.0 } else { (@stand_in_cost - @full_cost).abs() / @full_cost }
 }
 
