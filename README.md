@@ -34,7 +34,7 @@ fn main() {
 | `cost(points, centers)` | Adds up each point's weight times its squared distance to the nearest center. |
 | `Plan(data, clusters, limit, edit rng)` | The first half of `summarize`. `chance(at)` is a point's chance of being kept, and `draw(edit rng)` draws a stand-in. |
 
-A call fails with a `Problem` for a coordinate that isn't finite, a weight that isn't positive and finite, sizes that don't match, a cluster count or a limit below 1, no centers, nothing to merge, a merge that would stand for more than 2^56 points, a squared distance, a cost or a total weight that overflows an F64, or, in `cost` and `compare`, a cost that underflows one.
+A call fails with a `Problem` for a coordinate that isn't finite, a weight that isn't positive and finite, sizes that don't match, a cluster count or a limit below 1, no centers, a `Comparison` with a cost that's negative or isn't finite, nothing to merge, a merge that would stand for more than 2^56 points, a squared distance, a cost or a total weight that overflows an F64, or, in `cost` and `compare`, a cost that underflows one.
 
 ## How it works
 1. It spreads rough centers by distance-weighted drawing (k-means++).
@@ -72,6 +72,7 @@ These hold for every input and seed, as long as memory doesn't run out.
 - `summarize`, `merge` and a plan's draw keep every point whose chance is one, and give each point that they keep its weight divided by its chance. For `summarize`, the chances are those of a `Plan` made with the same arguments and the generator in the same state. For `merge`, that `Plan` is of all the points that went in, with the weights they had.
 - With valid arguments, `summarize` and `merge` can only fail by reporting an overflow, and never when the points fit. With any others they fail.
 - `cost` and `compare` refuse centers that are missing, aren't finite or have the wrong dimensions, and `compare` refuses data of the wrong size. Otherwise they can only fail by reporting an overflow or an underflow. A comparison's two numbers are what `cost` gives for the data and for the stand-in.
+- `relative_error` refuses exactly the costs that are negative or aren't finite, and its answer is never negative or NaN.
 
 The proofs stop at the chances: they don't say that those are good ones, or that the draw is fair. So all that's said about accuracy and distant groups is only tested, as is that every call comes to an end.
 

@@ -102,12 +102,18 @@ pub data Comparison { full_cost: F64, stand_in_cost: F64 }
 
 // Returns the difference as a fraction of the full cost, so 0.01 is an error of 1%, either way.
 // Two costs of zero have no error.
-pub fn Comparison.relative_error(self) -> F64 {
+pub fn Comparison.relative_error(self) -> F64 fails Problem {
   claim never panics
   claim succeeds == [@full_cost, @stand_in_cost].all(x => x >= 0.0 and x.is_finite())
   claim if succeeds { result >= 0.0 }
 
-  if @stand_in_cost == @full_cost { 0.0 } else { (@stand_in_cost - @full_cost).abs() / @full_cost }
+  // A caller can build a Comparison from its own sums, which may have overflowed.
+  for x in [@full_cost, @stand_in_cost] {
+    if x < 0.0 or not x.is_finite() { fail :bad_cost }
+  }
+
+  if @stand_in_cost == @full_cost { return 0.0 }
+  ((@stand_in_cost - @full_cost) / @full_cost).abs()
 }
 
 // Measures a stand-in against the data that it was drawn from.

@@ -120,12 +120,13 @@ test "the error is a fraction of the full cost, either way" {
   expect Comparison { full_cost: 8.0, stand_in_cost: each(6.0, 10.0) }.relative_error() == 0.25
   expect Comparison { full_cost: 0.0, stand_in_cost: 0.0 }.relative_error() == 0.0
   expect Comparison { full_cost: 1e-300, stand_in_cost: 2e-300 }.relative_error() == 1.0
-  expect Comparison { full_cost: 0.0, stand_in_cost: 1.0 }.relative_error() == F64.infinity()
+  expect Comparison { full_cost: each(0.0, -0.0), stand_in_cost: 1.0 }.relative_error()
+    == F64.infinity()
 }
 
 test "chunks' costs that overflow as they're added up aren't called a perfect match" {
   comparison = Comparison { full_cost: 1e308 + 0.9e308, stand_in_cost: 1.7e308 + 1.7e308 }
-  expect comparison.relative_error() != 0.0
+  expect comparison.relative_error() fails :bad_cost
 }
 
 test "a poor stand-in isn't called perfect because its costs are too small for a float" {
