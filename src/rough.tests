@@ -62,3 +62,11 @@ test "distances or weights that overflow are refused" {
   expect cluster(Points(1, [-1e200, 1e200]), each(1, 2), edit rng) fails :overflow
   expect cluster(Points.weighted(1, [0.0, 0.0], [1e308, 1e308]), 1, edit rng) fails :overflow
 }
+
+test "a point moves to a nearer center even if the way there from its own center overflows" {
+  // The weights make the first three points the centers. The last is nearest to the third.
+  coordinates: List<F64> = [0.0, 0.0, 1.2e154, 0.0, 0.2e154, 1.2e154, 0.75e154, 0.9e154]
+  var rng = random.new(7)
+  clustering = cluster(Points.weighted(2, coordinates, [1.0, 1e-9, 1e-18, 1e-27]), 3, edit rng)
+  expect clustering.centers == [0, 1, 2] and clustering.groups == [0, 1, 2, 2]
+}
