@@ -14,6 +14,24 @@ test "every point belongs to its nearest center" {
   }
 }
 
+test "every point has its nearest center's distance, right up to an overflow" (seed: u32) {
+  var rng = random.new(seed)
+  radius = each(1e-150, 1.0, 0.7e154, 1.3e154)
+
+  // The first center is all but sure to be the heavy one in the middle of the ring.
+  var points = Points.weighted(2, [0.0, 0.0], [1e20])
+  for _ in 0..40 {
+    angle = math.tau * rng.float()
+    points.add([radius * angle.cos(), radius * angle.sin()], 0.01)
+  }
+
+  clustering = cluster(points, rng.between(1, 8), edit rng)
+  centers = clustering.centers.map(at => copy points.point(at))
+  for at, distance in clustering.distances {
+    expect is_close(distance, plain_nearest(points.point(at), centers))
+  }
+}
+
 test "centers are drawn by weight, and then by weight times squared distance" {
   points = Points.weighted(1, [0.0, 1.0, 3.0], [6.0, 3.0, 1.0])
   var rng = random.new(3), counts = Map<List<Int>, Int>()
