@@ -69,8 +69,11 @@ fn Clustering.add_center(edit self, points: Points, position: Int) -> List<F64> 
   @centers.push(position)
 
   // By the triangle inequality, a point that's within half the way from its own center to the new
-  // one stays where it is. Most do, and then their coordinates needn't be read.
-  safe_distances = @centers.map(other => squared_distance(points.point(other), center) / 4.0)
+  // one stays where it is. Most do, and then their coordinates needn't be read. A way that
+  // overflows is only known to be longer than the largest float.
+  safe_distances = @centers.map(other => {
+    min(squared_distance(points.point(other), center), F64.max_value()) / 4.0
+  })
 
   edit all_groups = @groups[..]
   edit all_distances = @distances[..]
