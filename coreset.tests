@@ -36,6 +36,22 @@ test "small distant groups are kept even if there are more clusters than the lim
   expect has_both_outposts(summarize(data, each(100, Int.max_value()), 30, edit rng))
 }
 
+test "each of many small clusters is kept, whichever of many axes it lies along" {
+  var rng = random.new(each(0..3)), data = Points(40)
+  add_blob(edit data, List.filled(40, 0.0), 500, edit rng)
+  for far_axis in 0..40 {
+    add_blob(
+      edit data,
+      List.filled_by(40, axis => if axis == far_axis { 1e5 } else { 0.0 }),
+      3,
+      edit rng,
+    )
+  }
+
+  kept = summarize(data, 41, 90, edit rng).positions.filter(at => at >= 500)
+  expect Set.of(kept.map(at => (at - 500) / 3)).size == 40
+}
+
 test "a remote point is kept even if every point's cost is too small for a float" {
   (unit, weight) = each((1e-16, 1e-300), (1e-170, 1.0))
   var rng = random.new(1), data = Points(1)

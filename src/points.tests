@@ -26,6 +26,7 @@ test "lists of the wrong size are refused" {
 test "a coordinate that isn't finite is refused, and its point is named" {
   bad = each(F64.nan(), F64.infinity(), -F64.infinity())
   expect Points(2, [0.0, 0.0, 0.0, bad]) fails :bad_point(1)
+  expect Points(1, [0.0, 0.0, 0.0, bad]) fails :bad_point(3)
 
   var points = Points(2, [0.0, 0.0])
   expect points.add([0.0, bad]) fails :bad_point(1)

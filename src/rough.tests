@@ -2,7 +2,7 @@ import ./samples { is_close, plain_distance, plain_nearest, scattered }
 
 test "every point belongs to its nearest center" {
   var rng = random.new(2)
-  points = scattered(each(20, block_size + 50), each(1, 3), edit rng)
+  points = scattered(each(20, block_size + 50), each(1, 3, 19), edit rng)
   clustering = cluster(points, 12, edit rng)
   expect Set.of(clustering.centers).size == 12
 
