@@ -42,7 +42,12 @@ A call fails with a `Problem` for a coordinate that isn't finite, a weight that 
 3. It makes the chances proportional to those bounds, capped at one, and adding up to the limit.
 4. It draws exactly that many different points (pivotal sampling), and divides each one's weight by its chance.
 
-The error is random, and shrinks with about the square root of the limit. Allow 100 points or more for each cluster, and check with `compare`. Over 200 draws from data like the demo's, the typical error was 1% to 4% and the worst was 13%.
+The error is random, and shrinks with about the square root of the limit. Allow 100 points or more for each cluster, or 1,000 if much of the cost comes from scattered outliers, and check with `compare`. These are the errors for the true centers of 50,000 points in 3 clusters (test/accuracy.stet):
+
+| Data | Limit 300 | Limit 3,000 |
+|-|-|-|
+| Clusters alone | typically 3%, and over 9% in a tenth of draws | 1%, and 3% |
+| 1% of the points stray 100 times as far | typically 10%, and over 23% in a tenth of draws | 1%, and 3% |
 
 The time grows with points × clusters × dimensions. On four cores, 5 million points in 8 dimensions with 50 clusters take about 0.8 s to summarize (test/large.stet).
 
@@ -79,5 +84,5 @@ The proofs stop at the chances: they don't say that those are good ones, or that
 ## What's only tested or checked
 - **Checked on every call:** no weight or cost that's returned is infinite, and a cost is only 0 if every point is on a center. The points' importances (the bounds of step 2) are each under 2, and add up to at most 4. If they didn't, `summarize`, `merge` and `Plan` would panic. That they add up to 1, or to a half when there's no cost to share, is tested on floats from the smallest to the largest.
 - **Tested against plain versions:** costs and errors, the rough centers, the bound on each point's share, and the chances that follow from it.
-- **Tested over many draws:** points are kept as often as their chances say, the cost is right on average, no set of points is lost more often than its chances allow, and the table of lost groups above.
+- **Tested over many draws:** points are kept as often as their chances say, the cost is right on average, no set of points is lost more often than its chances allow, and the tables of errors and of lost groups above.
 - **Tested on generated inputs:** a group's chances add up to what its weight and distance promise, `summarize` gives the very points that its plan's draw would, the chances and the costs are right in any units, an overflow is only reported for huge numbers, and an underflow for tiny ones.
