@@ -52,7 +52,7 @@ The error is random, and shrinks with about the square root of the limit. Allow 
 The time grows with points × clusters × dimensions. On four cores, 5 million points in 8 dimensions with 50 clusters take about 0.8 s to summarize (test/large.stet).
 
 ## Small distant groups
-A group can be lost, if it's light or near and the limit is small. This is what you can count on, for any group of points:
+A group can be lost, if it's light or near and the limit is small. This is what you can count on, for any group of points (NOTES.md has one exception, for data that spans about 100 orders of magnitude):
 - **A group whose chances add up to m is lost in at most e^-m of the draws,** which is under 1% for m = 5. More exactly, the risk is at most the product of `1 - chance(at)` over its points, so it's never lost if one of them has a chance of one. To check a group that you know of, make a `Plan`, read its chances, and draw from that plan.
 - **Weight and distance earn those chances.** Say that the group weighs w in all, and is at least D from every other point. Unless one of its points has a chance of one, m is at least the smaller of `limit × w × D² / (6 × C)` and `limit / (2 × clusters)`. C is the data's cost for the rough centers. That's random, but on average it's at most twice the cost of one center at the data's mean.
 
