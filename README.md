@@ -85,4 +85,4 @@ The proofs stop at the chances: they don't say that those are good ones, or that
 - **Checked on every call:** no weight or cost that's returned is infinite, and a cost is only 0 if every point is on a center. The points' importances (the bounds of step 2) are each under 2, and add up to at most 4. If they didn't, `summarize`, `merge` and `Plan` would panic. That they add up to 1, or to a half when there's no cost to share, is tested on floats from the smallest to the largest.
 - **Tested against plain versions:** costs and errors, the rough centers, the bound on each point's share, and the chances that follow from it.
 - **Tested over many draws:** points are kept as often as their chances say, the cost is right on average, no set of points is lost more often than its chances allow, and the tables of errors and of lost groups above.
-- **Tested on generated inputs:** a group's chances add up to what its weight and distance promise, `summarize` gives the very points that its plan's draw would, the chances and the costs are right in any units, an overflow is only reported for huge numbers, and an underflow for tiny ones.
+- **Tested on generated inputs:** a group's chances add up to what its weight and distance promise, `summarize` gives the very points that its plan's draw would, small units change no chance and give no wrong cost, an overflow is only reported for huge numbers, and an underflow for tiny ones.
