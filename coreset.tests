@@ -165,6 +165,17 @@ test "a stand-in isn't compared with data of another shape" {
   expect compare(stand_in, Points(2, List.filled(6, 0.0)), [[0.0, 0.0]]) fails :wrong_dimensions(_)
 }
 
+// The stand-in that has all of these points.
+fn all_of(coordinates: [F64], dimensions: Int = 1) -> StandIn {
+  var rng = random.new(14)
+  data = Points(dimensions, coordinates)
+  summarize(data, 1, max(1, data.size()), edit rng)
+}
+
+test "a stand-in isn't compared with another chunk of the same size" {
+  expect compare(all_of([0.0, 1.0, 2.0]), Points(1, [0.0, 1.0, 20.0]), [[0.0]]) fails _
+}
+
 test "stand-ins that fit together are merged whole, with positions that count through the chunks" {
   var rng = random.new(7)
   chunks = [Points.weighted(1, [1.0, 2.0], [0.5, 3.0]), Points(1), Points(1, [9.0])]
