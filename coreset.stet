@@ -123,7 +123,27 @@ pub fn compare(stand_in: StandIn, data: Points, centers: [List<F64>]) -> Compari
     and are_centers_for(centers, stand_in.points)
 
   claim never panics
-  claim if is_valid { succeeds or fails :overflow or fails :underflow } else { fails }
+  claim if not is_valid {
+    fails :wrong_data(_) or fails :wrong_dimensions(_) or fails :no_centers or fails :bad_center(_)
+  } else if any at in stand_in.positions { stand_in.differs_at(data, at) } {
+    fails :wrong_point(_)
+  } else {
+    succeeds or fails :overflow or fails :underflow
+  }
+
+  claim if fails :wrong_point(at) {
+    stand_in.differs_at(data, at)
+      and every earlier in 0..at { not stand_in.differs_at(data, earlier) }
+  }
+
+  // There's never a comparison with data that has another point where the stand-in kept one.
+  claim if succeeds {
+    every i, at in stand_in.positions { stand_in.points.point(i) == data.point(at) }
+  }
+
+  // A stand-in's own data is never called wrong. summarize and merge claim `is_drawn_from`.
+  claim if stand_in.is_drawn_from(data) { not (fails :wrong_data(_) or fails :wrong_point(_)) }
+
   claim if succeeds {
     identical(result.full_cost, cost(data, centers))
       and identical(result.stand_in_cost, cost(stand_in.points, centers))

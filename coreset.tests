@@ -227,6 +227,34 @@ test "merges of merges keep original points, the limit, the distant groups and t
   expect compare(merged, data, [[0.0, 0.0], [900.0, 0.0], [0.0, -700.0]]).relative_error() < 0.1
 }
 
+test "after any merges, data is refused just if a kept point has moved, naming the first" (
+  seed: u32,
+) {
+  var rng = random.new(seed)
+  data = scattered(rng.between(1, 30), 2, edit rng)
+  stand_in = streamed(data, rng.between(1, 30), rng.between(1, 12), edit rng)
+  centers: List<List<F64>> = [[1.0, 2.0]]
+  expect compare(stand_in, data, centers).full_cost == cost(data, centers)
+
+  var coordinates = copy data.coordinates, moved = List<Int>()
+  for _ in 0..rng.between(0, 4) {
+    at = rng.below(data.size())
+    coordinates[2 * at + rng.below(2)] += 1e-12
+    moved.push(at)
+  }
+
+  // Its weights differ too, which doesn't count.
+  other = Points(2, coordinates)
+  if moved.filter(at => stand_in.positions.has(at)).min() is some(first) {
+    expect compare(stand_in, other, centers) fails :wrong_point(first)
+  } else {
+    expect compare(stand_in, other, centers) == Comparison {
+      full_cost: cost(other, centers),
+      stand_in_cost: cost(stand_in.points, centers),
+    }
+  }
+}
+
 test "a merged stand-in's cost is the data's cost on average" {
   var rng = random.new(8), sum = 0.0
   data = scattered(60, 2, edit rng)

@@ -13,6 +13,7 @@ pub type Problem =
   | no_centers
   | bad_center(Int)
   | wrong_data(Mismatch)
+  | wrong_point(Int)
   | bad_cost
   | overflow
   | underflow
@@ -36,6 +37,7 @@ pub Problem is Shown {
       :bad_center(at) => "center {at} has a coordinate that isn't finite"
       :wrong_data(count) =>
         "the stand-in is for {count.expected} points, but the data has {count.found}"
+      :wrong_point(at) => "point {at} of the data isn't the one that the stand-in kept"
       :bad_cost => "a comparison has a cost that's negative or isn't finite"
       :overflow => "a cost or a weight is too large for a 64-bit float"
       :underflow => "a cost or a squared distance is too small for a 64-bit float"

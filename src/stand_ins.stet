@@ -206,6 +206,13 @@ spec fn are_ascending(positions: [Int]) -> Bool {
   }
 }
 
+// Whether the stand-in kept a point from this position, and the data has another one there.
+pub spec fn StandIn.differs_at(self, data: Points, position: Int) -> Bool {
+  require @data_size == data.size()
+
+  any i, at in @positions { at == position and @points.point(i) != data.point(at) }
+}
+
 // Whether each of the stand-in's points is the data's point at the position that it gives.
 pub spec fn StandIn.is_drawn_from(self, data: Points) -> Bool {
   @data_size == data.size()
