@@ -6,7 +6,6 @@
 - **How surely must a distant group be kept?** SPEC.md only says that remote points are favored, and no limit has room for every small group. So rule 6 bounds the risk, and doesn't rule it out. Five points that are 20 away from a crowd of 50,000 with a spread of 1 are usually lost at a limit of 30.
 - **How small must the error be?** SPEC.md gives no bound. Only a sixth of the places go by a point's own cost, so scattered outliers triple the error at a small limit (README.md has the table). Giving them more would take places from small groups and from the crowds.
 - **Should a merge keep the points that were certain in their chunks?** It works out new chances, and the limit comes first. Ten stand-ins with 3 remote points each, merged to 20 points, keep about 17 of the 30. The alternatives are to give such points the first places, or to refuse a merge that has no room for them.
-- **Should `compare` check that the data is the stand-in's own?** It only checks the size and the dimensions, so another chunk of the same size gives an error that means nothing. Checking the kept points would catch that, but would also refuse the right data in another order.
 - **Should data that spans too many orders of magnitude be refused?** A point's cost may count as nothing towards its chance if it's under about 1e-200 of the largest weight times the square of the largest coordinate. So rule 6 doesn't cover points that only differ by 1e-170 beside a coordinate of 1. Refusing would also turn away data in which such differences are just noise.
 - **Do chunks come from separate processes?** They're taken to be in one. A stand-in can't be saved and rebuilt, so only its points and weights can be sent on, and its positions are the caller's to track.
 
@@ -18,6 +17,8 @@
 5. The weights make up for what was left out: for any centers, my stand-in's cost is my data's cost on average.
 6. However few points a group has, its weight and its distance from the rest earn it the chances that README.md gives under "Small distant groups". If they add up to m, it's lost in at most e^-m of the draws.
 7. Numbers that make no sense are refused, and never turned into a wrong answer.
+8. I never get a comparison with data that has a different point where my stand-in kept one.
+9. My stand-in's own data is never refused as the wrong data, after any number of merges.
 
 ## Other rules that a user would notice
 - The number of rough centers is the cluster count, but is kept under half the limit (and at least 1), so that every rough group keeps a point. A cluster count above the limit or the number of points is accepted.
@@ -25,6 +26,7 @@
 - A stand-in's total weight matches the data's on average, and not exactly. It isn't rescaled, since that would bias the cost.
 - Empty data is accepted, and gives an empty stand-in whose cost is 0.
 - `compare` accepts any number of centers, though the chances are meant for up to the cluster count.
+- If `compare` has several reasons to refuse, it gives the first of these: the data's size, centers that are missing or bad for the data, the data's dimensions, a wrong point, and an overflow or an underflow.
 - `cost` and `compare` refuse a cost that's too small to be trusted: one under about 2e-308, or under that times the weight of a point that isn't on a center. A cost that's truly 0 is accepted.
 - The relative error is 0 when both costs are 0, and infinite when only the full cost is.
 - The chances don't depend on the units of the coordinates or the weights, however small those are. A kept weight under about 2e-308 has fewer digits, as any such float does.

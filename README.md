@@ -30,11 +30,18 @@ fn main() {
 | `Points(dimensions, coordinates)` | Makes points that weigh 1 from a flat list. Leave the list out to start empty. `Points.weighted` also takes weights, and `add(point, weight)` adds one point. Read them with `size()`, `point(at)`, `coordinates` and `weights`. |
 | `summarize(data, clusters, limit, edit rng)` | Returns a `StandIn`, which has weighted `points`, their `positions` in the data, and the `data_size`. |
 | `merge(stand_ins, clusters, limit, edit rng)` | Merges the stand-ins of separate chunks. Its positions count through the chunks, in the order given. Each merge that drops points adds some error, so merge many at once if you can. |
-| `compare(stand_in, data, centers)` | Returns a `Comparison`, with `full_cost`, `stand_in_cost` and `relative_error()`. For data in chunks, add up each one's `cost` and build the `Comparison` yourself. |
+| `compare(stand_in, data, centers)` | Returns a `Comparison`, with `full_cost`, `stand_in_cost` and `relative_error()`. The data has to be the stand-in's own (see below). For data in chunks, add up each one's `cost` and build the `Comparison` yourself. |
 | `cost(points, centers)` | Adds up each point's weight times its squared distance to the nearest center. |
 | `Plan(data, clusters, limit, edit rng)` | The first half of `summarize`. `chance(at)` is a point's chance of being kept, and `draw(edit rng)` draws a stand-in. |
 
-A call fails with a `Problem` for a coordinate that isn't finite, a weight that isn't positive and finite, sizes that don't match, a cluster count or a limit below 1, no centers, a `Comparison` with a cost that's negative or isn't finite, nothing to merge, a merge that would stand for more than 2^56 points, a squared distance, a cost or a total weight that overflows an F64, or, in `cost` and `compare`, a cost that underflows one.
+A call fails with a `Problem` for a coordinate that isn't finite, a weight that isn't positive and finite, sizes that don't match, a cluster count or a limit below 1, no centers, data that isn't the stand-in's own, a `Comparison` with a cost that's negative or isn't finite, nothing to merge, a merge that would stand for more than 2^56 points, a squared distance, a cost or a total weight that overflows an F64, or, in `cost` and `compare`, a cost that underflows one.
+
+## Comparing with the right data
+`compare` refuses the data if any point of the stand-in, merged or not, isn't the data's point at the position that the stand-in gives. It fails with `:wrong_point`, which carries the lowest such position, counted from 0. Points are the same when all their coordinates are equal as numbers, with no tolerance, so 0 equals -0. Apart from the data's size and dimensions, that's the whole check:
+- Weights, and points that weren't kept, aren't looked at. Data that only differs in those is accepted.
+- The right data in another order is refused if a kept point doesn't match, since the positions would lead to the wrong rows. So lay a merge's chunks end to end in the order that you merged them.
+
+`cost` still measures any points.
 
 ## How it works
 1. It spreads rough centers by distance-weighted drawing (k-means++).
@@ -76,7 +83,8 @@ These hold for every input and seed, as long as memory doesn't run out.
 - Data that fits is returned whole with its weights unchanged, and so are stand-ins that fit together.
 - `summarize`, `merge` and a plan's draw keep every point whose chance is one, and give each point that they keep its weight divided by its chance. For `summarize`, the chances are those of a `Plan` made with the same arguments and the generator in the same state. For `merge`, that `Plan` is of all the points that went in, with the weights they had.
 - With valid arguments, `summarize` and `merge` can only fail by reporting an overflow, and never when the points fit. With any others they fail.
-- `cost` and `compare` refuse centers that are missing, aren't finite or have the wrong dimensions, and `compare` refuses data of the wrong size. Otherwise they can only fail by reporting an overflow or an underflow. A comparison's two numbers are what `cost` gives for the data and for the stand-in.
+- `cost` and `compare` refuse centers that are missing, aren't finite or have the wrong dimensions, and `compare` refuses data of the wrong size or dimensions. If none of that applies, `compare` refuses data that has a different point where the stand-in kept one, and names the lowest such position. Otherwise they can only fail by reporting an overflow or an underflow. A comparison's two numbers are what `cost` gives for the data and for the stand-in.
+- A stand-in's own data is never refused for its size or for a wrong point, after any number of merges.
 - `relative_error` refuses exactly the costs that are negative or aren't finite, and its answer is never negative or NaN.
 
 The proofs stop at the chances: they don't say that those are good ones, or that the draw is fair. So all that's said about accuracy and distant groups is only tested, as is that every call comes to an end.

@@ -116,7 +116,8 @@ pub fn Comparison.relative_error(self) -> F64 fails Problem {
   ((@stand_in_cost - @full_cost) / @full_cost).abs()
 }
 
-// Measures a stand-in against the data that it was drawn from.
+// Measures a stand-in against the data that it was drawn from. Data that has another point where
+// the stand-in kept one is refused. Weights, and points that weren't kept, aren't checked.
 pub fn compare(stand_in: StandIn, data: Points, centers: [List<F64>]) -> Comparison fails Problem {
   spec is_valid = data.size() == stand_in.data_size
     and are_centers_for(centers, data)
@@ -154,5 +155,8 @@ pub fn compare(stand_in: StandIn, data: Points, centers: [List<F64>]) -> Compari
     fail :wrong_data(Mismatch { expected: stand_in.data_size, found: data.size() })
   }
 
+  // `cost` checks the centers too, but a bad center has to be reported before a wrong point.
+  costs.check_centers(centers, data)
+  stand_ins.check_kept_points(stand_in, data)
   Comparison { full_cost: cost(data, centers), stand_in_cost: cost(stand_in.points, centers) }
 }

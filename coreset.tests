@@ -173,7 +173,106 @@ fn all_of(coordinates: [F64], dimensions: Int = 1) -> StandIn {
 }
 
 test "a stand-in isn't compared with another chunk of the same size" {
-  expect compare(all_of([0.0, 1.0, 2.0]), Points(1, [0.0, 1.0, 20.0]), [[0.0]]) fails _
+  expect compare(all_of([0.0, 1.0, 2.0]), Points(1, [0.0, 1.0, 20.0]), [[0.0]]) fails :wrong_point(
+    2
+  )
+  expect "{Problem.wrong_point(2)}" == "point 2 of the data isn't the one that the stand-in kept"
+}
+
+test "the right data in another order is refused, though it has a cost" {
+  reversed = Points(1, [2.0, 1.0, 0.0])
+  expect compare(all_of([0.0, 1.0, 2.0]), reversed, [[0.0]]) fails :wrong_point(0)
+  expect cost(reversed, [[0.0]]) == 5.0
+}
+
+test "points are the same if they're equal as numbers, with no tolerance" {
+  stand_in = all_of([0.0, 1.0, 2.0])
+  comparison = compare(stand_in, Points(1, [-0.0, 1.0, 2.0]), [[0.0]])
+  expect comparison == Comparison { full_cost: 5.0, stand_in_cost: 5.0 }
+  expect comparison.relative_error() == 0.0
+  expect compare(stand_in, Points(1, [0.0, 1.0, 2.0000000000000004]), [[0.0]]) fails :wrong_point(2)
+}
+
+test "the data's weights needn't be the ones that the stand-in was drawn with" {
+  data = Points.weighted(1, [0.0, 1.0, 2.0], [1.0, 1.0, 5.0])
+  expect compare(all_of([0.0, 1.0, 2.0]), data, [[0.0]])
+    == Comparison { full_cost: 21.0, stand_in_cost: 5.0 }
+}
+
+test "the first point that differs is named, whichever axis it differs on" {
+  stand_in = all_of([0.0, 0.0, 1.0, 1.0, 2.0, 2.0], dimensions: 2)
+  data = Points(2, [0.0, 0.0, 1.0, 5.0, 9.0, 2.0])
+  expect compare(stand_in, data, [[0.0, 0.0]]) fails :wrong_point(1)
+}
+
+test "a merge is only compared with its own chunks, in their order" {
+  var rng = random.new(15)
+  merged = merge([all_of([0.0, 1.0]), all_of([10.0, 11.0])], 1, 4, edit rng)
+  expect compare(merged, Points(1, [0.0, 1.0, 10.0, 11.0]), [[0.0]])
+    == Comparison { full_cost: 222.0, stand_in_cost: 222.0 }
+  expect compare(merged, Points(1, [10.0, 11.0, 0.0, 1.0]), [[0.0]]) fails :wrong_point(0)
+  expect compare(merged, Points(1, [0.0, 1.0, 10.0, 12.0]), [[0.0]]) fails :wrong_point(3)
+}
+
+// The whole numbers from 0 to 99, with a half added to the one at this position.
+fn hundred(moved: Int? = none) -> Points {
+  Points(1, List.filled_by(100, at => F64(at) + if moved == at { 0.5 } else { 0.0 }))
+}
+
+test "only kept points are checked, and they're named by their position in the data" (seed: u32) {
+  var rng = random.new(seed)
+  stand_in = summarize(hundred(), 1, 10, edit rng)
+  expect compare(stand_in, hundred(), [[0.0]]).full_cost == 328_350.0
+  for at in 0..100 {
+    if stand_in.positions.has(at) {
+      expect compare(stand_in, hundred(moved: at), [[0.0]]) fails :wrong_point(at)
+    } else {
+      expect compare(stand_in, hundred(moved: at), [[0.0]]).full_cost == 328_350.25 + F64(at)
+    }
+  }
+}
+
+test "in a large stand-in, the first point that differs is named, at either edge of a block" {
+  size = 10_000
+  first = each(0, 4095, 4096, 8191, 8192, size - 1)
+  last = each(first, size - 1)
+  data = Points(1, List.filled_by(size, at => if first <= at <= last { 1.0 } else { 0.0 }))
+  expect compare(all_of(List.filled(size, 0.0)), data, [[0.0]]) fails :wrong_point(first)
+}
+
+test "the data's size, its dimensions and bad centers are refused before a wrong point" {
+  stand_in = all_of([0.0, 1.0, 2.0])
+  expect compare(stand_in, Points(1, [5.0, 6.0]), [[0.0]]) fails :wrong_data(Mismatch {
+    expected: 3,
+    found: 2,
+  })
+
+  other = Points(1, [0.0, 1.0, 20.0])
+  one_for_two = Mismatch { expected: 1, found: 2 }
+  expect compare(stand_in, other, []) fails :no_centers
+  expect compare(stand_in, other, [[0.0], [F64.nan()]]) fails :bad_center(1)
+  expect compare(stand_in, other, [[0.0, 0.0]]) fails :wrong_dimensions(one_for_two)
+
+  // The centers are held to the data's dimensions before the data is held to the stand-in's.
+  wide = Points(2, List.filled(6, each(7.0, 1e200, 1e-200)))
+  expect compare(stand_in, wide, []) fails :no_centers
+  expect compare(stand_in, wide, [[0.0]]) fails :wrong_dimensions(Mismatch {
+    expected: 2,
+    found: 1,
+  })
+
+  expect compare(stand_in, wide, [[0.0, 0.0]]) fails :wrong_dimensions(one_for_two)
+}
+
+test "a wrong point is refused before an overflow or an underflow" {
+  stand_in = all_of([0.0, 1.0, 2.0])
+  expect compare(stand_in, Points(1, [0.0, 1.0, 1e200]), [[0.0]]) fails :wrong_point(2)
+  expect compare(stand_in, Points(1, [0.0, 1e-200, 0.0]), [[0.0]]) fails :wrong_point(1)
+}
+
+test "the stand-in of no points is compared with no points" {
+  expect compare(all_of([]), Points(1), [[0.0]])
+    == Comparison { full_cost: 0.0, stand_in_cost: 0.0 }
 }
 
 test "stand-ins that fit together are merged whole, with positions that count through the chunks" {

@@ -26,12 +26,7 @@ pub fn total(points: Points, centers: [List<F64>]) -> F64 fails Problem {
   claim if succeeds { result.is_finite() }
   claim if succeeds and result == 0.0 { are_on_centers(points, centers) }
 
-  if centers.is_empty() { fail :no_centers }
-  for at, center in centers {
-    points.check_dimensions(center.size)
-    if center.any(x => not x.is_finite()) { fail :bad_center(at) }
-  }
-
+  check_centers(centers, points)
   rows = in_batches(centers, points.dimensions)
   sums = parallel.filled_by(points.size().ceil_div(block_size), block => {
     start = block * block_size
@@ -42,6 +37,20 @@ pub fn total(points: Points, centers: [List<F64>]) -> F64 fails Problem {
   if not sum.is_finite() { fail :overflow }
   if has_underflowed(sum, points, centers) { fail :underflow }
   sum
+}
+
+pub fn check_centers(centers: [List<F64>], points: Points) fails Problem {
+  claim if are_centers_for(centers, points) {
+    succeeds
+  } else {
+    fails :no_centers or fails :wrong_dimensions(_) or fails :bad_center(_)
+  }
+
+  if centers.is_empty() { fail :no_centers }
+  for at, center in centers {
+    points.check_dimensions(center.size)
+    if center.any(x => not x.is_finite()) { fail :bad_center(at) }
+  }
 }
 
 // Below the smallest normal float, a squared distance or a point's cost loses digits. That's
