@@ -1,12 +1,6 @@
 # Notes
 
 ## Open questions about the spec
-- **Which clustering cost?** SPEC.md doesn't say. It's taken to be that of k-means: each point's weight times its squared Euclidean distance to the nearest center, added up.
-- **May a point have a weight of zero?** It couldn't be both "returned whole" and kept "with a positive weight", so it's refused on the way in.
-- **How surely must a distant group be kept?** SPEC.md only says that remote points are favored, and no limit has room for every small group. So rule 6 bounds the risk, and doesn't rule it out. Five points that are 20 away from a crowd of 50,000 with a spread of 1 are usually lost at a limit of 30.
-- **How small must the error be?** SPEC.md gives no bound. Only a sixth of the places go by a point's own cost, so scattered outliers triple the error at a small limit (README.md has the table). Giving them more would take places from small groups and from the crowds.
-- **Should a merge keep the points that were certain in their chunks?** It works out new chances, and the limit comes first. Ten stand-ins with 3 remote points each, merged to 20 points, keep about 17 of the 30. The alternatives are to give such points the first places, or to refuse a merge that has no room for them.
-- **Should data that spans too many orders of magnitude be refused?** A point's cost may count as nothing towards its chance if it's under about 1e-200 of the largest weight times the square of the largest coordinate. So rule 6 doesn't cover points that only differ by 1e-170 beside a coordinate of 1. Refusing would also turn away data in which such differences are just noise.
 - **Do chunks come from separate processes?** They're taken to be in one. A stand-in can't be saved and rebuilt, so only its points and weights can be sent on, and its positions are the caller's to track.
 
 ## Rules that must always hold
@@ -15,7 +9,7 @@
 3. If my data already fits, I get all of it back, with its weights unchanged.
 4. A point whose calculated chance reaches one is always kept.
 5. The weights make up for what was left out: for any centers, my stand-in's cost is my data's cost on average.
-6. However few points a group has, its weight and its distance from the rest earn it the chances that README.md gives under "Small distant groups". If they add up to m, it's lost in at most e^-m of the draws.
+6. However few points a group has, its weight and its distance from the rest earn it the chances that README.md gives under "Small distant groups". If they add up to m, it's lost in at most e^-m of the draws. The one exception is data that spans about 100 orders of magnitude, which is accepted. There a point's cost may count as nothing towards its chance, if it's under about 1e-200 of the largest weight times the square of the largest coordinate, as with points that only differ by 1e-170 beside a coordinate of 1.
 7. Numbers that make no sense are refused, and never turned into a wrong answer.
 8. I never get a comparison with data that has a different point where my stand-in kept one.
 9. My stand-in's own data is never refused as the wrong data, after any number of merges.

@@ -71,7 +71,7 @@ So for the same promise, a group that's half as far away needs four times the li
 | 100 | 5% | none of 1,000 | none of 1,000 |
 | 700 | none of 1,000 | none of 1,000 | none of 1,000 |
 
-A merge that drops points is another draw, from the points that went in, so it adds a risk of its own.
+A merge that drops points is another draw, from the points that went in, so it adds a risk of its own. It works out its own chances, and the limit comes first, so **a point that was certain in its chunk may be dropped by a merge.**
 
 ## What's proved
 These hold for every input and seed, as long as memory doesn't run out.
