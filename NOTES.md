@@ -1,7 +1,8 @@
 # Notes
 
 ## Open questions about the spec
-- **Do chunks come from separate processes?** They're taken to be in one. A stand-in can't be saved and rebuilt, so only its points and weights can be sent on, and its positions are the caller's to track.
+- **Should `label` refuse when just one center's cost is too small for a float?** It does, as an underflow, though `cost` accepts the total. The points 1e-200 and 5 with the centers 0 and 4 cost 1 in all, but the first center's cost would come out as 0, which says that its points are all on it.
+- **What should `find` do with places so close that their squared distance rounds to 0,** such as 0 and 1e-200 for 2 clusters? The centers have to be those places, and each has to be some point's label, which can't both hold. It refuses them as an underflow.
 
 ## Rules that must always hold
 1. Every point in my stand-in is one of my own points, and has a positive weight.
@@ -13,6 +14,9 @@
 7. Numbers that make no sense are refused, and never turned into a wrong answer.
 8. I never get a comparison with data that has a different point where my stand-in kept one.
 9. My stand-in's own data is never refused as the wrong data, after any number of merges.
+10. No center is nearer to a point than the one it's labeled with.
+11. Improving never gives me centers that cost more than the ones I gave.
+12. The cost that comes with found or improved centers is exactly what I get by measuring them on the same points.
 
 ## Other rules that a user would notice
 - The number of rough centers is the cluster count, but is kept under half the limit (and at least 1), so that every rough group keeps a point. A cluster count above the limit or the number of points is accepted.
@@ -26,3 +30,8 @@
 - The chances don't depend on the units of the coordinates or the weights, however small those are. A kept weight under about 2e-308 has fewer digits, as any such float does.
 - Data is refused as an overflow if a squared distance to the first rough center overflows, however light the point. That center is random, so data about 1e154 wide may be refused for only some seeds.
 - `point(at)` and `chance(at)` panic for a position that's out of range, as a list's index does.
+- A stand-in lives in one process. It can't be saved and rebuilt.
+- `label` gives each point the index of its nearest center, by the squared distances that `cost` uses, and the lowest index wins a tie. It also gives each center's count, total weight and cost, which are zeros if it has no points.
+- A round of `improve` moves each center to the weighted mean of its points. A center with none stays, and centers keep their order. A round that doesn't lower the cost is discarded, and ends the work.
+- `find` returns the cheapest of its tries, 10 by default, each improved for up to 100 rounds. There are as many centers as the cluster count, or if the points are in that many places or fewer, they're those places. They're in ascending order, and each is some point's label. A seed gives the same answer on any number of cores.
+- `label` and `improve` refuse what `cost` refuses, for the same reason, and accept empty data. `find` refuses a cluster count below 1, fewer than 1 try and no points, and `improve` a negative number of rounds. No number that they return is infinite or NaN.
