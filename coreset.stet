@@ -8,6 +8,7 @@ must only panic explicitly
 import random
 import ./src/costs { are_centers_for, are_on_centers }
 import ./src/importance { importances_are_wrong }
+import ./src/labels
 import ./src/points
 import ./src/problem
 import ./src/stand_ins
@@ -15,6 +16,7 @@ import ./src/stand_ins
 pub type Points = points.Points
 pub type StandIn = stand_ins.StandIn
 pub type Plan = stand_ins.Plan
+pub type Labeling = labels.Labeling
 pub type Problem = problem.Problem
 pub type Mismatch = problem.Mismatch
 
@@ -159,4 +161,10 @@ pub fn compare(stand_in: StandIn, data: Points, centers: [List<F64>]) -> Compari
   costs.check_centers(centers, data)
   stand_ins.check_kept_points(stand_in, data)
   Comparison { full_cost: cost(data, centers), stand_in_cost: cost(stand_in.points, centers) }
+}
+
+// Labels each point with the index of its nearest center, and gives each center's count, weight and
+// cost. The lowest index wins a tie.
+pub fn label(points: Points, centers: [List<F64>]) -> Labeling fails Problem {
+  labels.label(points, centers)
 }

@@ -6,7 +6,7 @@ import ./points { Points }
 import ./problem { Problem }
 
 // Sums are made a block at a time. The size is fixed, so they don't depend on the number of cores.
-const block_size = 4096
+pub const block_size = 4096
 
 // How many centers a point is measured against at once.
 const lanes = 8
@@ -34,9 +34,14 @@ pub fn total(points: Points, centers: [List<F64>]) -> F64 fails Problem {
   })
 
   sum = math.sum(sums)
+  check_sum(sum, points, centers)
+  sum
+}
+
+// Fails unless this sum of the points' costs can be trusted.
+pub fn check_sum(sum: F64, points: Points, centers: [List<F64>]) fails Problem {
   if not sum.is_finite() { fail :overflow }
   if has_underflowed(sum, points, centers) { fail :underflow }
-  sum
 }
 
 pub fn check_centers(centers: [List<F64>], points: Points) fails Problem {
@@ -53,18 +58,23 @@ pub fn check_centers(centers: [List<F64>], points: Points) fails Problem {
   }
 }
 
-// Below the smallest normal float, a squared distance or a point's cost loses digits. That's
-// harmless unless the whole sum is as small as that, or as that times the point's weight.
 fn has_underflowed(sum: F64, points: Points, centers: [List<F64>]) -> Bool {
   claim if sum == 0.0 { result or are_on_centers(points, centers) }
   claim if result { not are_on_centers(points, centers) }
 
   for at, weight in points.weights {
-    is_too_small = sum < F64.smallest_normal() or sum < F64.smallest_normal() * weight
-    if is_too_small and not centers.any(center => points.point(at) == center) { return true }
+    if is_too_small(sum, weight) and not centers.any(center => points.point(at) == center) {
+      return true
+    }
   }
 
   false
+}
+
+// Below the smallest normal float, a squared distance or a point's cost loses digits. That's
+// harmless unless the whole sum is as small as that, or as that times the point's weight.
+pub fn is_too_small(sum: F64, weight: F64) -> Bool {
+  sum < F64.smallest_normal() or sum < F64.smallest_normal() * weight
 }
 
 // Returns a row for each dimension of each batch. The last center is repeated to fill its batch,

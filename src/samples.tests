@@ -19,6 +19,17 @@ pub fn scattered(count: Size, dimensions: Size, edit rng: random.Rng) -> Points 
   points
 }
 
+// Returns points on a 5 by 5 grid, with small whole weights, so that places repeat and distances
+// tie.
+pub fn on_grid(count: Size, edit rng: random.Rng) -> Points {
+  var points = Points(2)
+  for _ in 0..count {
+    points.add([F64(rng.below(5)), F64(rng.below(5))], F64(rng.between(1, 3)))
+  }
+
+  points
+}
+
 // Returns the same points in other units. The factors are powers of two, so nothing is rounded.
 pub fn rescale(points: Points, length_exponent: Int, weight_exponent: Int) -> Points {
   Points.weighted(
@@ -36,6 +47,11 @@ pub fn plain_distance(a: [F64], b: [F64]) -> F64 {
 
 pub fn plain_nearest(point: [F64], centers: [List<F64>]) -> F64 {
   centers.map(center => plain_distance(point, center)).min() else panic("there are no centers")
+}
+
+pub fn plain_label(point: [F64], centers: [List<F64>]) -> Int {
+  least = plain_nearest(point, centers)
+  centers.find_where(center => plain_distance(point, center) == least) else panic("one is nearest")
 }
 
 pub fn plain_cost(points: Points, centers: [List<F64>]) -> F64 {
