@@ -8,6 +8,7 @@ must only panic explicitly
 import random
 import ./src/costs { are_centers_for, are_on_centers }
 import ./src/importance { importances_are_wrong }
+import ./src/improving
 import ./src/labels
 import ./src/points
 import ./src/problem
@@ -17,6 +18,7 @@ pub type Points = points.Points
 pub type StandIn = stand_ins.StandIn
 pub type Plan = stand_ins.Plan
 pub type Labeling = labels.Labeling
+pub type Improved = improving.Improved
 pub type Problem = problem.Problem
 pub type Mismatch = problem.Mismatch
 
@@ -167,4 +169,10 @@ pub fn compare(stand_in: StandIn, data: Points, centers: [List<F64>]) -> Compari
 // cost. The lowest index wins a tie.
 pub fn label(points: Points, centers: [List<F64>]) -> Labeling fails Problem {
   labels.label(points, centers)
+}
+
+// Moves each center to the weighted mean of its points, for at most this many rounds. A round that
+// doesn't lower the cost is discarded, and ends the work. A center with no points stays.
+pub fn improve(points: Points, centers: [List<F64>], rounds: Int) -> Improved fails Problem {
+  improving.improve(points, centers, rounds)
 }

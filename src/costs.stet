@@ -27,15 +27,22 @@ pub fn total(points: Points, centers: [List<F64>]) -> F64 fails Problem {
   claim if succeeds and result == 0.0 { are_on_centers(points, centers) }
 
   check_centers(centers, points)
+  sum = unchecked_total(points, centers)
+  check_sum(sum, points, centers)
+  sum
+}
+
+// The same sum, which may have overflowed or underflowed.
+pub fn unchecked_total(points: Points, centers: [List<F64>]) -> F64 {
+  proved require are_centers_for(centers, points)
+
   rows = in_batches(centers, points.dimensions)
   sums = parallel.filled_by(points.size().ceil_div(block_size), block => {
     start = block * block_size
     range_cost(points, start, min(start + block_size, points.size()), rows)
   })
 
-  sum = math.sum(sums)
-  check_sum(sum, points, centers)
-  sum
+  math.sum(sums)
 }
 
 // Fails unless this sum of the points' costs can be trusted.

@@ -15,6 +15,7 @@ pub type Problem =
   | wrong_data(Mismatch)
   | wrong_point(Int)
   | bad_cost
+  | negative_rounds
   | overflow
   | underflow
 
@@ -39,6 +40,7 @@ pub Problem is Shown {
         "the stand-in is for {count.expected} points, but the data has {count.found}"
       :wrong_point(at) => "point {at} of the data isn't the one that the stand-in kept"
       :bad_cost => "a comparison has a cost that's negative or isn't finite"
+      :negative_rounds => "the number of rounds can't be negative"
       :overflow => "a cost or a weight is too large for a 64-bit float"
       :underflow => "a cost or a squared distance is too small for a 64-bit float"
     }
