@@ -103,6 +103,6 @@ fn draw_by(amounts: [F64], edit rng: random.Rng) -> Int fails Problem {
   rng.weighted(amounts) else fail :overflow
 }
 
-inline fn squared_distance(a: [F64], b: [F64]) -> F64 {
+pub inline fn squared_distance(a: [F64], b: [F64]) -> F64 {
   math.sum_of_pairs(a, b, (x, y) => (x - y) * (x - y))
 }
