@@ -7,6 +7,7 @@ must only panic explicitly
 
 import random
 import ./src/costs { are_centers_for, are_on_centers }
+import ./src/finding
 import ./src/importance { importances_are_wrong }
 import ./src/improving
 import ./src/labels
@@ -19,6 +20,7 @@ pub type StandIn = stand_ins.StandIn
 pub type Plan = stand_ins.Plan
 pub type Labeling = labels.Labeling
 pub type Improved = improving.Improved
+pub type Found = finding.Found
 pub type Problem = problem.Problem
 pub type Mismatch = problem.Mismatch
 
@@ -175,4 +177,12 @@ pub fn label(points: Points, centers: [List<F64>]) -> Labeling fails Problem {
 // doesn't lower the cost is discarded, and ends the work. A center with no points stays.
 pub fn improve(points: Points, centers: [List<F64>], rounds: Int) -> Improved fails Problem {
   improving.improve(points, centers, rounds)
+}
+
+// Finds `clusters` centers, or if the points are in that many places or fewer, those places. It
+// improves each of several random starts for up to 100 rounds, and returns the cheapest, which
+// needn't be the best possible. The centers are in ascending order, and each is some point's label.
+pub fn find(points: Points, clusters: Int, edit rng: random.Rng, tries: Int = 10) -> Found
+    fails Problem {
+  finding.find(points, clusters, tries, edit rng)
 }

@@ -398,3 +398,23 @@ test "a merge can stand for exactly 2^56 points, and no more" {
   expect full.data_size == 1 << 56
   expect merge([full, one], 1, 2, edit rng) fails :too_much_data
 }
+
+test "finding makes 10 tries unless it's given another number" {
+  var rng = random.new(16)
+  data = scattered(50, 2, edit rng)
+  var ten = copy rng, nine = copy rng
+  expect find(data, 5, edit rng) == find(data, 5, edit ten, tries: 10)
+  _ = find(data, 5, edit nine, tries: 9)
+
+  next = rng.next()
+  expect ten.next() == next and nine.next() != next
+}
+
+test "centers found in a stand-in, and improved on the data, label the distant groups" {
+  var rng = random.new(each(0..3))
+  data = crowd_and_outposts(2000, edit rng)
+  found = find(summarize(data, 3, 100, edit rng).points, 3, edit rng)
+  improved = improve(data, found.centers, 5)
+  expect improved.cost < cost(data, found.centers)
+  expect label(data, improved.centers).counts.sorted() == [5, 5, 2000]
+}

@@ -16,6 +16,8 @@ pub type Problem =
   | wrong_point(Int)
   | bad_cost
   | negative_rounds
+  | no_tries
+  | no_points
   | overflow
   | underflow
 
@@ -41,6 +43,8 @@ pub Problem is Shown {
       :wrong_point(at) => "point {at} of the data isn't the one that the stand-in kept"
       :bad_cost => "a comparison has a cost that's negative or isn't finite"
       :negative_rounds => "the number of rounds can't be negative"
+      :no_tries => "the number of tries has to be at least 1"
+      :no_points => "there are no points to find centers in"
       :overflow => "a cost or a weight is too large for a 64-bit float"
       :underflow => "a cost or a squared distance is too small for a 64-bit float"
     }
