@@ -1,6 +1,7 @@
-// Times each call on five million points, and fails if a stand-in is wrong at that size.
+// Times each call on five million points, and fails if an answer is wrong at that size.
 
 import coreset { Points, StandIn }
+import math
 import random
 
 const size = 5_000_000
@@ -33,6 +34,21 @@ fn check(stand_in: StandIn, data: Points, centers: [List<F64>]) {
   if error > 0.05 { fail Wrong { what: "the error is over 5%" } }
 }
 
+fn cluster_and_label(stand_in: StandIn, data: Points, edit rng: random.Rng) {
+  found = timed("find", () => coreset.find(stand_in.points, clusters, edit rng))
+  before = timed("cost", () => coreset.cost(data, found.centers))
+  improved = timed("improve by a round", () => coreset.improve(data, found.centers, rounds: 1))
+  if improved.cost >= before or improved.cost != coreset.cost(data, improved.centers) {
+    fail Wrong { what: "the improved cost is wrong" }
+  }
+
+  labeling = timed("label", () => coreset.label(data, improved.centers))
+  if labeling.counts.sum() != size
+      or (math.sum(labeling.costs) / improved.cost - 1.0).abs() > 1e-9 {
+    fail Wrong { what: "the centers' counts or costs don't add up" }
+  }
+}
+
 // The points lie around centers that are about `separation` apart on each axis. A few of those
 // centers have most of the points.
 fn run(separation: F64, edit rng: random.Rng) {
@@ -51,7 +67,12 @@ fn run(separation: F64, edit rng: random.Rng) {
     coreset.summarize(chunk, clusters, limit, edit rng)
   }))
 
-  check(timed("merge", () => coreset.merge(parts, clusters, limit, edit rng)), data, centers)
+  merged = timed("merge", () => coreset.merge(parts, clusters, limit, edit rng))
+  check(merged, data, centers)
+
+  // This draws from a copy, so that it doesn't change the next run's data.
+  var own_rng = copy rng
+  cluster_and_label(merged, data, edit own_rng)
 }
 
 fn main() {
