@@ -7,6 +7,7 @@ must only panic explicitly
 
 import random
 import ./src/costs { are_centers_for, are_on_centers }
+import ./src/distances { distance, label_at, total_cost }
 import ./src/finding
 import ./src/importance { importances_are_wrong }
 import ./src/improving
@@ -100,6 +101,9 @@ pub fn cost(points: Points, centers: [List<F64>]) -> F64 fails Problem {
   claim if succeeds and result == 0.0 { are_on_centers(points, centers) }
   claim if fails :underflow { not are_on_centers(points, centers) }
 
+  // It's made of the squared distances that `label` goes by.
+  claim if succeeds { identical(result, total_cost(points, centers)) }
+
   costs.total(points, centers)
 }
 
@@ -170,12 +174,59 @@ pub fn compare(stand_in: StandIn, data: Points, centers: [List<F64>]) -> Compari
 // Labels each point with the index of its nearest center, and gives each center's count, weight and
 // cost. The lowest index wins a tie.
 pub fn label(points: Points, centers: [List<F64>]) -> Labeling fails Problem {
+  claim never panics
+  claim if costs.refusal(points, centers) is some(problem) {
+    fails other and other == problem
+  } else {
+    succeeds or fails :overflow or fails :underflow
+  }
+
+  // No center is nearer to a point than its own, and no earlier one is as near.
+  claim if succeeds {
+    result.labels.size == points.size() and every at, own in result.labels {
+      point = points.point(at)
+      0 <= own < centers.size and every other, center in centers {
+        distance(point, centers[own]) < distance(point, center)
+          or (own <= other and distance(point, centers[own]) == distance(point, center))
+      }
+    }
+  }
+
+  claim if succeeds {
+    result.has_totals(centers.size)
+      and result.weights.all(x => x.is_finite())
+      and result.costs.all(x => x.is_finite())
+  }
+
   labels.label(points, centers)
 }
 
 // Moves each center to the weighted mean of its points, for at most this many rounds. A round that
 // doesn't lower the cost is discarded, and ends the work. A center with no points stays.
 pub fn improve(points: Points, centers: [List<F64>], rounds: Int) -> Improved fails Problem {
+  claim never panics
+  claim if costs.refusal(points, centers) is some(problem) {
+    fails other and other == problem
+  } else if rounds < 0 {
+    fails :negative_rounds
+  } else {
+    succeeds or (rounds > 0 and (fails :overflow or fails :underflow))
+  }
+
+  // The centers never cost more than the given ones, and their cost is what measuring them gives.
+  claim if succeeds { cost(points, result.centers) <= cost(points, centers) }
+  claim if succeeds { identical(result.cost, cost(points, result.centers)) }
+
+  claim if succeeds {
+    result.centers.size == centers.size
+      and 0 <= result.rounds <= rounds
+      and if result.rounds == 0 {
+        identical(result.centers, centers)
+      } else {
+        result.cost < cost(points, centers)
+      }
+  }
+
   improving.improve(points, centers, rounds)
 }
 
@@ -184,5 +235,27 @@ pub fn improve(points: Points, centers: [List<F64>], rounds: Int) -> Improved fa
 // needn't be the best possible. The centers are in ascending order, and each is some point's label.
 pub fn find(points: Points, clusters: Int, edit rng: random.Rng, tries: Int = 10) -> Found
     fails Problem {
+  claim never panics
+  claim if clusters < 1 {
+    fails :no_clusters
+  } else if tries < 1 {
+    fails :no_tries
+  } else if points.size() == 0 {
+    fails :no_points
+  } else {
+    succeeds or fails :overflow or fails :underflow
+  }
+
+  claim if succeeds { identical(result.cost, cost(points, result.centers)) }
+  claim if succeeds {
+    1 <= result.centers.size <= clusters and result.centers.is_sorted()
+  }
+
+  claim if succeeds {
+    are_centers_for(result.centers, points) and every center in 0..result.centers.size {
+      any at in 0..points.size() { label_at(points, at, result.centers) == center }
+    }
+  }
+
   finding.find(points, clusters, tries, edit rng)
 }

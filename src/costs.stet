@@ -2,6 +2,10 @@
 
 import math
 import parallel
+import ./distances {
+  block_cost, block_costs, cost_between, distance, distance_at, distance_on_axes, label_at,
+  total_cost,
+}
 import ./points { Points }
 import ./problem { Problem }
 
@@ -25,6 +29,11 @@ pub fn total(points: Points, centers: [List<F64>]) -> F64 fails Problem {
 
   claim if succeeds { result.is_finite() }
   claim if succeeds and result == 0.0 { are_on_centers(points, centers) }
+  claim if succeeds { is_cost_of(result, points, centers) }
+  claim if are_centers_for(centers, points)
+      and is_cost_of(total_cost(points, centers), points, centers) {
+    succeeds
+  }
 
   check_centers(centers, points)
   sum = unchecked_total(points, centers)
@@ -35,15 +44,31 @@ pub fn total(points: Points, centers: [List<F64>]) -> F64 fails Problem {
 // The same sum, which may have overflowed or underflowed.
 pub fn unchecked_total(points: Points, centers: [List<F64>]) -> F64 {
   proved require are_centers_for(centers, points)
+  claim identical(result, total_cost(points, centers))
 
   rows = in_batches(centers, points.dimensions)
   sums = parallel.filled_by(points.size().ceil_div(block_size), block => {
     start = block * block_size
-    range_cost(points, start, min(start + block_size, points.size()), rows)
+    range_cost(points, start, min(start + block_size, points.size()), rows, centers)
   })
 
-  math.sum(sums)
+  add_blocks(sums, points, centers)
 }
+
+// Adds up the blocks' costs. Every total is made here, so that they all agree to the last bit.
+// The points and the centers are only for the claims.
+pub fn add_blocks(sums: [F64], _points: Points, _centers: [List<F64>]) -> F64 {
+  proved require are_centers_for(_centers, _points)
+    and sums.size == _points.size().ceil_div(block_size)
+  proved require every block, sum in sums { identical(sum, block_cost(_points, block, _centers)) }
+  claim identical(result, total_cost(_points, _centers))
+
+  prove identical(sums, block_costs(_points, _centers))
+  sum_of_blocks(sums)
+}
+
+// `total_cost` calls this too. It has its own name so that proofs needn't follow math.sum's order.
+pub fn sum_of_blocks(sums: [F64]) -> F64 { math.sum(sums) }
 
 // Fails unless this sum of the points' costs can be trusted.
 pub fn check_sum(sum: F64, points: Points, centers: [List<F64>]) fails Problem {
@@ -87,34 +112,63 @@ pub fn is_too_small(sum: F64, weight: F64) -> Bool {
 // Returns a row for each dimension of each batch. The last center is repeated to fill its batch,
 // which changes no point's nearest distance.
 fn in_batches(centers: [List<F64>], dimensions: Int) -> List<Row> {
-  proved require every center in centers { center.size == dimensions }
+  proved require dimensions >= 1 and every center in centers { center.size == dimensions }
+  claim are_batches(result, centers, dimensions, centers.size.ceil_div(lanes))
 
   var rows = List<Row>()
-  for batch in centers.chunks(lanes) {
-    for axis in 0..dimensions {
+  for batch in 0..centers.size.ceil_div(lanes) {
+    invariant are_batches(rows, centers, dimensions, batch)
+
+    batch_rows = List.filled_by(dimensions, axis => {
       var row = [0.0; lanes]
-      for lane in 0..lanes { row[lane] = batch[min(lane, batch.size - 1)][axis] }
-      rows.push(row)
-    }
+      for lane in 0..lanes { row[lane] = in_lane(centers, batch, lane)[axis] }
+      row
+    })
+
+    prove is_batch(batch_rows, centers, batch)
+    rows.extend(batch_rows)
   }
 
   rows
 }
 
-simd fn range_cost(points: Points, start: Int, end: Int, rows: [Row]) -> F64 {
-  proved require 0 <= start and end <= points.size()
+fn in_lane(centers: [List<F64>], batch: Int, lane: Int) -> [F64] {
+  require 0 <= batch < centers.size.ceil_div(lanes), 0 <= lane < lanes
+
+  centers[min(batch * lanes + lane, centers.size - 1)]
+}
+
+simd fn range_cost(points: Points, start: Int, end: Int, rows: [Row], centers: [List<F64>]) -> F64 {
+  proved require 0 <= start <= end <= points.size() and are_centers_for(centers, points)
+  proved require are_batches(rows, centers, points.dimensions, centers.size.ceil_div(lanes))
+  claim identical(result, cost_between(points, start, end, centers))
 
   var sum = 0.0
   for at in start..end {
+    invariant identical(sum, cost_between(points, start, at, centers))
+
     point = points.point(at)
+    spec label = label_at(points, at, centers)
+    spec goal = distance_at(points, at, centers)
     var nearest = [F64.infinity(); lanes]
-    for batch in rows.chunks(points.dimensions) {
+    for number in 0..centers.size.ceil_div(lanes) {
+      invariant every lane in 0..lanes { nearest[lane] > goal or identical(nearest[lane], goal) }
+      invariant if label / lanes < number { identical(nearest[label % lanes], goal) }
+
+      batch = rows.chunk(number, points.dimensions)
+      prove is_batch(batch, centers, number)
       var distances = [0.0; lanes]
       for axis, row in batch {
+        invariant every lane in 0..lanes {
+          identical(distances[lane], distance_on_axes(point, in_lane(centers, number, lane), axis))
+        }
+
         x = point[axis]
         for lane in 0..lanes { distances[lane] += (x - row[lane]) * (x - row[lane]) }
       }
 
+      prove every lane in 0..lanes { distances[lane] > goal or identical(distances[lane], goal) }
+      prove if label / lanes == number { identical(distances[label % lanes], goal) }
       for lane in 0..lanes {
         nearest[lane] = if distances[lane] < nearest[lane] {
           distances[lane]
@@ -129,10 +183,28 @@ simd fn range_cost(points: Points, start: Int, end: Int, rows: [Row]) -> F64 {
       least = if nearest[lane] < least { nearest[lane] } else { least }
     }
 
+    prove identical(least, goal)
     sum += points.weights[at] * least
   }
 
   sum
+}
+
+// Whether the rows are those of the first `count` batches of centers.
+spec fn are_batches(rows: [Row], centers: [List<F64>], dimensions: Int, count: Int) -> Bool {
+  require dimensions >= 1, 0 <= count <= centers.size.ceil_div(lanes)
+
+  rows.size == count * dimensions
+    and every batch in 0..count { is_batch(rows.chunk(batch, dimensions), centers, batch) }
+}
+
+spec fn is_batch(rows: [Row], centers: [List<F64>], batch: Int) -> Bool {
+  require 0 <= batch < centers.size.ceil_div(lanes)
+
+  every lane in 0..lanes {
+    center = in_lane(centers, batch, lane)
+    center.size == rows.size and every axis, row in rows { identical(row[lane], center[axis]) }
+  }
 }
 
 pub spec fn are_centers_for(centers: [List<F64>], points: Points) -> Bool {
@@ -145,4 +217,18 @@ pub spec fn are_on_centers(points: Points, centers: [List<F64>]) -> Bool {
   every at in 0..points.size() {
     any center in centers { points.point(at) == center }
   }
+}
+
+// Whether measuring these centers succeeds, and gives exactly this.
+pub spec fn is_cost_of(cost: F64, points: Points, centers: [List<F64>]) -> Bool {
+  are_centers_for(centers, points)
+    and identical(cost, total_cost(points, centers))
+    and cost.is_finite()
+    and not has_underflowed(cost, points, centers)
+}
+
+// Returns why the cost is refused, or none if it isn't. It's for claims, which can't catch.
+pub fn refusal(points: Points, centers: [List<F64>]) -> Problem? {
+  _ = total(points, centers) catch problem { return problem }
+  none
 }

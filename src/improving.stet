@@ -1,8 +1,8 @@
 // Improves centers by rounds of weighted k-means (Lloyd's algorithm).
 
-import math
 import parallel
-import ./costs { block_size }
+import ./costs { are_centers_for, block_size }
+import ./distances { block_cost, total_cost }
 import ./means { Means }
 import ./nearest
 import ./points { Points }
@@ -16,6 +16,12 @@ pub data Improved { centers: List<List<F64>>, cost: F64, rounds: Int }
 data Survey { sum: F64, blocks: List<Means?> }
 
 pub fn improve(points: Points, centers: [List<F64>], rounds: Int) -> Improved fails Problem {
+  claim if are_centers_for(centers, points) and rounds >= 0 {
+    succeeds or fails :overflow or fails :underflow
+  }
+
+  claim if succeeds { result.improves_on(centers, points, rounds) }
+
   costs.check_centers(centers, points)
   var survey = Survey(points, centers, with_means: rounds > 0)
   costs.check_sum(survey.sum, points, centers)
@@ -23,6 +29,8 @@ pub fn improve(points: Points, centers: [List<F64>], rounds: Int) -> Improved fa
 
   var best = Improved { centers, cost: survey.sum, rounds: 0 }
   while best.rounds < rounds and best.cost > 0.0 {
+    invariant best.improves_on(centers, points, rounds) and survey.is_for(points, centers.size)
+
     moved = means.move(best.centers, survey.blocks, points.dimensions)
     survey = Survey(points, moved, with_means: best.rounds + 1 < rounds)
 
@@ -38,6 +46,9 @@ pub fn improve(points: Points, centers: [List<F64>], rounds: Int) -> Improved fa
 
 // The means are worked out while a block is in the cache, and only if a round may follow.
 fn Survey.new(points: Points, centers: [List<F64>], with_means: Bool) -> Survey {
+  proved require are_centers_for(centers, points)
+  claim identical(result.sum, total_cost(points, centers)) and result.is_for(points, centers.size)
+
   block_count = points.size().ceil_div(block_size)
   if not with_means {
     return Survey { sum: costs.unchecked_total(points, centers), blocks: [] }
@@ -45,6 +56,11 @@ fn Survey.new(points: Points, centers: [List<F64>], with_means: Bool) -> Survey 
 
   var sums = List.filled(block_count, 0.0), blocks = List<Means?>.filled(block_count, none)
   parallel.each_index(block_count, block => {
+    invariant every done in 0..block { identical(sums[done], block_cost(points, done, centers)) }
+    invariant every found in blocks {
+      if found is some(part) { part.are_for(centers.size, points.dimensions) }
+    }
+
     start = block * block_size
     var labels = List.filled(min(block_size, points.size() - start), 0)
     var distances = List.filled(labels.size, 0.0)
@@ -52,5 +68,21 @@ fn Survey.new(points: Points, centers: [List<F64>], with_means: Bool) -> Survey 
     blocks[block] = means.of(points, start, labels, centers.size)
   })
 
-  Survey { sum: math.sum(sums), blocks }
+  Survey { sum: costs.add_blocks(sums, points, centers), blocks }
+}
+
+spec fn Survey.is_for(self, points: Points, center_count: Int) -> Bool {
+  every block in @blocks {
+    if block is some(part) { part.are_for(center_count, points.dimensions) }
+  }
+}
+
+// Whether these are as many centers as were given, with the cost that measuring them gives, and are
+// either the given ones or cheaper.
+pub spec fn Improved.improves_on(self, given: [List<F64>], points: Points, rounds: Int) -> Bool {
+  are_centers_for(given, points)
+    and costs.is_cost_of(@cost, points, @centers)
+    and @centers.size == given.size
+    and 0 <= @rounds <= rounds
+    and if @rounds == 0 { identical(@centers, given) } else { @cost < total_cost(points, given) }
 }

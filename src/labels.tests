@@ -1,3 +1,4 @@
+import math
 import random
 import ./problem { Mismatch }
 import ./samples { is_close, on_grid, plain_cost, plain_label, random_places, scattered }

@@ -104,5 +104,7 @@ fn draw_by(amounts: [F64], edit rng: random.Rng) -> Int fails Problem {
 }
 
 pub inline fn squared_distance(a: [F64], b: [F64]) -> F64 {
+  require a.size == b.size
+
   math.sum_of_pairs(a, b, (x, y) => (x - y) * (x - y))
 }
