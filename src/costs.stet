@@ -63,7 +63,6 @@ pub fn add_blocks(sums: [F64], _points: Points, _centers: [List<F64>]) -> F64 {
   proved require every block, sum in sums { identical(sum, block_cost(_points, block, _centers)) }
   claim identical(result, total_cost(_points, _centers))
 
-  prove identical(sums, block_costs(_points, _centers))
   sum_of_blocks(sums)
 }
 
@@ -125,7 +124,6 @@ fn in_batches(centers: [List<F64>], dimensions: Int) -> List<Row> {
       row
     })
 
-    prove is_batch(batch_rows, centers, batch)
     rows.extend(batch_rows)
   }
 
@@ -145,13 +143,12 @@ simd fn range_cost(points: Points, start: Int, end: Int, rows: [Row], centers: [
 
   var sum = 0.0
   for at in start..end {
-    invariant identical(sum, cost_between(points, start, at, centers))
-
     point = points.point(at)
     spec label = label_at(points, at, centers)
     spec goal = distance_at(points, at, centers)
     var nearest = [F64.infinity(); lanes]
     for number in 0..centers.size.ceil_div(lanes) {
+      // No lane ever gets under the nearest center's distance, and that center's lane reaches it.
       invariant every lane in 0..lanes { nearest[lane] > goal or identical(nearest[lane], goal) }
       invariant if label / lanes < number { identical(nearest[label % lanes], goal) }
 
@@ -168,7 +165,6 @@ simd fn range_cost(points: Points, start: Int, end: Int, rows: [Row], centers: [
       }
 
       prove every lane in 0..lanes { distances[lane] > goal or identical(distances[lane], goal) }
-      prove if label / lanes == number { identical(distances[label % lanes], goal) }
       for lane in 0..lanes {
         nearest[lane] = if distances[lane] < nearest[lane] {
           distances[lane]

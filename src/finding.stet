@@ -28,8 +28,6 @@ pub fn find(points: Points, clusters: Int, tries: Int, edit rng: random.Rng) -> 
 
   var best: Found? = none
   for _ in 0..tries {
-    invariant if best is some(found) { found.is_settled(points) and found.centers.size == clusters }
-
     // A poor start can overflow where a good one doesn't. An underflow isn't passed over, since
     // that try may be the cheapest.
     start = starts.spread(points, clusters, edit rng)

@@ -56,11 +56,6 @@ fn Survey.new(points: Points, centers: [List<F64>], with_means: Bool) -> Survey 
 
   var sums = List.filled(block_count, 0.0), blocks = List<Means?>.filled(block_count, none)
   parallel.each_index(block_count, block => {
-    invariant every done in 0..block { identical(sums[done], block_cost(points, done, centers)) }
-    invariant every found in blocks {
-      if found is some(part) { part.are_for(centers.size, points.dimensions) }
-    }
-
     start = block * block_size
     var labels = List.filled(min(block_size, points.size() - start), 0)
     var distances = List.filled(labels.size, 0.0)

@@ -85,14 +85,11 @@ fn add_up(take labels: List<Int>, blocks: [List<Tally>], center_count: Size) -> 
     }
 
     spec before = labels[..block * block_size]
-    spec own = labels.chunk_up_to(block, block_size)
-    prove labels[..min((block + 1) * block_size, labels.size)] == before + own
     for done, part in tallies {
       invariant every center, count in counts {
         count == before.count_of(center) + count_for(tallies[..done], center)
       }
 
-      prove count_for(tallies[..done + 1], part.center) <= count_for(tallies, part.center)
       counts[part.center] += part.count
       weights[part.center] += part.weight
       center_costs[part.center] += part.cost
@@ -122,9 +119,6 @@ fn tally(labels: [Int], weights: [F64], distances: [F64], center_count: Size) ->
   var used = List<Tally>()
   for done, part in tallies {
     invariant every kept in used { 0 <= kept.center < done and kept.count > 0 }
-    invariant every center in 0..center_count {
-      count_for(used, center) == if center < done { tallies[center].count } else { 0 }
-    }
 
     if part.count > 0 { used.push(part) }
   }

@@ -30,7 +30,6 @@ pub simd fn of(points: Points, start: Int, labels: [Int], center_count: Size) ->
   var totals = List.filled(center_count, 0.0)
   var offsets = List.filled(center_count, List.filled(dimensions, 0.0))
   for i, label in labels {
-    invariant every offset in offsets { offset.size == dimensions }
     invariant i > 0 or every total in totals { total == 0.0 }
 
     totals[label] += weights[i]

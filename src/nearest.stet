@@ -29,11 +29,6 @@ pub simd fn assign(
   // A row has one coordinate of each point in a batch. The last batch may leave lanes unused.
   var rows = List.filled(points.dimensions, [0.0; lanes]), sum = 0.0
   for batch in 0..labels.size.ceil_div(lanes) {
-    invariant rows.size == points.dimensions
-    invariant every i in 0..min(batch * lanes, labels.size) {
-      labels[i] == label_at(points, start + i, centers)
-    }
-
     invariant identical(
       sum,
       cost_between(points, start, start + min(batch * lanes, labels.size), centers),
@@ -43,12 +38,8 @@ pub simd fn assign(
     count = min(lanes, labels.size - first)
     fill_lanes(edit rows, points, start + first, count)
     (indexes, least) = nearest_in_lanes(rows, centers)
-    prove every lane in 0..count {
-      identical(in_lane(rows, lane), points.point(start + first + lane))
-    }
 
     for lane in 0..count {
-      invariant every i in 0..first + lane { labels[i] == label_at(points, start + i, centers) }
       invariant identical(sum, cost_between(points, start, start + first + lane, centers))
 
       labels[first + lane] = indexes[lane]
@@ -66,19 +57,7 @@ inline fn fill_lanes(edit rows: [[F64; lanes]], points: Points, start: Int, coun
   claim every lane in 0..count { identical(in_lane(rows, lane), points.point(start + lane)) }
 
   for lane in 0..count {
-    invariant every done in 0..lane {
-      every axis, row in rows { identical(row[done], points.point(start + done)[axis]) }
-    }
-
-    for axis, x in points.point(start + lane) {
-      invariant every done in 0..lane {
-        every a, row in rows { identical(row[done], points.point(start + done)[a]) }
-      }
-
-      invariant every a in 0..axis { identical(rows[a][lane], points.point(start + lane)[a]) }
-
-      rows[axis][lane] = x
-    }
+    for axis, x in points.point(start + lane) { rows[axis][lane] = x }
   }
 }
 
@@ -104,10 +83,6 @@ inline fn nearest_in_lanes(
         is_nearest(in_lane(rows, l), centers, index + 1, indexes[l], least[l])
       }
 
-      invariant every l in lane..lanes {
-        is_nearest(in_lane(rows, l), centers, index, indexes[l], least[l])
-      }
-
       is_nearer = distances[lane] < least[lane]
       indexes[lane] = if is_nearer { index } else { indexes[lane] }
       least[lane] = if is_nearer { distances[lane] } else { least[lane] }
@@ -130,16 +105,7 @@ inline fn distances_in_lanes(rows: [[F64; lanes]], center: [F64]) -> [F64; lanes
     }
 
     x = center[axis]
-    for lane in 0..lanes {
-      invariant every l in 0..lanes {
-        identical(
-          distances[l],
-          distance_on_axes(in_lane(rows, l), center, if l < lane { axis + 1 } else { axis }),
-        )
-      }
-
-      distances[lane] += (row[lane] - x) * (row[lane] - x)
-    }
+    for lane in 0..lanes { distances[lane] += (row[lane] - x) * (row[lane] - x) }
   }
 
   distances

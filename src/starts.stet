@@ -21,9 +21,6 @@ pub fn spread(points: Points, count: Int, edit rng: random.Rng) -> List<List<F64
   // There's no draw by weight if the total overflows, and then any point will do.
   var next = rng.weighted(points.weights) else rng.below(points.size())
   loop {
-    invariant 0 <= next < points.size() and distances.size == points.size()
-    invariant centers.size < count and (centers.size == 0 or are_centers_for(centers, points))
-
     centers.push(copy points.point(next))
     if centers.size >= count { return centers }
 
@@ -32,7 +29,6 @@ pub fn spread(points: Points, count: Int, edit rng: random.Rng) -> List<List<F64
 
     // There's no draw if the costs overflow or all round to 0, but a farther point is still better.
     candidates = List.filled_by(candidate_count, _ => rng.weighted(costs) else farthest(distances))
-    prove every at in candidates { 0 <= at < points.size() }
     totals = parallel.map(candidates, at => cost_with(points.point(at), points, distances))
     next = candidates[totals.find_min_by(total => total) else panic("there are candidates")]
   }
