@@ -136,28 +136,40 @@ fn in_lane(centers: [List<F64>], batch: Int, lane: Int) -> [F64] {
   centers[min(batch * lanes + lane, centers.size - 1)]
 }
 
-simd fn range_cost(points: Points, start: Int, end: Int, rows: [Row], centers: [List<F64>]) -> F64 {
-  proved require 0 <= start <= end <= points.size() and are_centers_for(centers, points)
-  proved require are_batches(rows, centers, points.dimensions, centers.size.ceil_div(lanes))
-  claim identical(result, cost_between(points, start, end, centers))
+// The centers are only for the claims. The code reads them from the rows.
+simd fn range_cost(
+  points: Points,
+  start: Int,
+  end: Int,
+  rows: [Row],
+  _centers: [List<F64>],
+) -> F64 {
+  proved require 0 <= start <= end <= points.size() and are_centers_for(_centers, points)
+  proved require are_batches(rows, _centers, points.dimensions, _centers.size.ceil_div(lanes))
+  claim identical(result, cost_between(points, start, end, _centers))
 
+  spec batches = rows.chunks(points.dimensions).remaining()
+  prove batches.size == _centers.size.ceil_div(lanes)
+  prove every i, batch in batches { identical(batch, rows.chunk(i, points.dimensions)) }
   var sum = 0.0
   for at in start..end {
     point = points.point(at)
-    spec label = label_at(points, at, centers)
-    spec goal = distance_at(points, at, centers)
+    spec label = label_at(points, at, _centers)
+    spec goal = distance_at(points, at, _centers)
     var nearest = [F64.infinity(); lanes]
-    for number in 0..centers.size.ceil_div(lanes) {
+    for number, batch in rows.chunks(points.dimensions) {
+      invariant number + _rest.remaining().size == _centers.size.ceil_div(lanes)
+      invariant every i, later in _rest.remaining() { is_batch(later, _centers, number + i) }
+
       // No lane ever gets under the nearest center's distance, and that center's lane reaches it.
       invariant every lane in 0..lanes { nearest[lane] > goal or identical(nearest[lane], goal) }
       invariant if label / lanes < number { identical(nearest[label % lanes], goal) }
 
-      batch = rows.chunk(number, points.dimensions)
-      prove is_batch(batch, centers, number)
+      prove is_batch(batch, _centers, number)
       var distances = [0.0; lanes]
       for axis, row in batch {
         invariant every lane in 0..lanes {
-          identical(distances[lane], distance_on_axes(point, in_lane(centers, number, lane), axis))
+          identical(distances[lane], distance_on_axes(point, in_lane(_centers, number, lane), axis))
         }
 
         x = point[axis]
