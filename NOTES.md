@@ -25,13 +25,14 @@
 - Empty data is accepted, and gives an empty stand-in whose cost is 0.
 - `compare` accepts any number of centers, though the chances are meant for up to the cluster count.
 - If `compare` has several reasons to refuse, it gives the first of these: the data's size, centers that are missing or bad for the data, the data's dimensions, a wrong point, and an overflow or an underflow.
-- `cost` and `compare` refuse a cost that's too small to be trusted: one under about 2e-308, or under that times the weight of a point that isn't on a center. A cost that's truly 0 is accepted.
+- Every call that returns a cost refuses one that's too small to be trusted, which is one under about 2e-308, or under that times the weight of a point that isn't on a center. A cost that's truly 0 is accepted.
 - The relative error is 0 when both costs are 0, and infinite when only the full cost is.
 - The chances don't depend on the units of the coordinates or the weights, however small those are. A kept weight under about 2e-308 has fewer digits, as any such float does.
 - Data is refused as an overflow if a squared distance to the first rough center overflows, however light the point. That center is random, so data about 1e154 wide may be refused for only some seeds.
 - `point(at)` and `chance(at)` panic for a position that's out of range, as a list's index does.
-- A stand-in lives in one process. It can't be saved and rebuilt.
-- `label` gives each point the index of its nearest center, by the squared distances that `cost` uses, and the lowest index wins a tie. It also gives each center's count, total weight and cost, which are zeros if it has no points.
-- A round of `improve` moves each center to the weighted mean of its points. A center with none stays, and centers keep their order. A round that doesn't lower the cost is discarded, and ends the work.
-- `find` returns the cheapest of its tries, 10 by default, each improved for up to 100 rounds. There are as many centers as the cluster count, or if the points are in that many places or fewer, they're those places. They're in ascending order, and each is some point's label. A seed gives the same answer on any number of cores.
-- `label` and `improve` refuse what `cost` refuses, for the same reason, and accept empty data. `find` refuses a cluster count below 1, fewer than 1 try and no points, and `improve` a negative number of rounds. No number that they return is infinite or NaN.
+- `improve` reports what `cost` refuses before a negative number of rounds. `find` reports the cluster count, then the tries, then no points.
+- `label` refuses a center whose total weight overflows, or whose cost overflows or is too small to be trusted, by the same measure as `cost`.
+- `improve` refuses if a round needs a center's total weight and that overflows, if the moved centers' cost overflows, or if it's lower and too small to be trusted. Centers that cost 0 need no round.
+- In `find`, a center that ends up with no points moves to the point that's farthest from any center, and the try goes on with the rounds that it has left. The first of equally cheap tries wins.
+- `find` passes over a try that overflows, and is refused if they all do. A try starts on some of the points, so that can happen when the best centers' cost would just fit. An underflow in any try is refused, since that try may be the cheapest.
+- When `find` returns the points' own places, a coordinate of -0 is given as 0, and the generator isn't used.

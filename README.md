@@ -1,6 +1,6 @@
 # coreset: small stand-ins for big data
 
-A Stet package that draws a small weighted subset of your points, a *stand-in*, whose k-means cost is close to that of all of them. Cluster the stand-in instead of the data. Unlike a uniform sample, it favors remote points, so a small distant group is far likelier to survive. "Small distant groups" below says how likely.
+A Stet package that draws a small weighted subset of your points, a *stand-in*, whose k-means cost is close to that of all of them. Find centers on the stand-in instead of the data, and then label every row. Unlike a uniform sample, it favors remote points, so a small distant group is far likelier to survive. "Small distant groups" below says how likely.
 
 Add it to your project with `stet add PATH/TO/THIS/FOLDER acme/coreset`, under any scope you like. It needs no permissions.
 
@@ -18,8 +18,16 @@ fn main() {
   Console.print("kept {stand_in.points.size()} points")
   Console.print("kept the remote one: {stand_in.positions.has(100_000)}")
 
-  comparison = coreset.compare(stand_in, data, [[0.0, 0.0], [5000.0, 5000.0]])
+  // Find centers on the stand-in, and see what they cost on all the data.
+  found = coreset.find(stand_in.points, clusters: 2, edit rng)
+  comparison = coreset.compare(stand_in, data, found.centers)
   Console.print("error: {(100.0 * comparison.relative_error()).to_fixed(1)}%")
+
+  // Improve them on all the data if you like, and label every row.
+  improved = coreset.improve(data, found.centers, rounds: 5)
+  labeling = coreset.label(data, improved.centers)
+  Console.print("cost: {improved.cost.to_fixed(0)}, counts: {labeling.counts}")
+  Console.print("the remote one's label: {labeling.labels[100_000]}")
 }
 ```
 
@@ -32,9 +40,29 @@ fn main() {
 | `merge(stand_ins, clusters, limit, edit rng)` | Merges the stand-ins of separate chunks. Its positions count through the chunks, in the order given. Each merge that drops points adds some error, so merge many at once if you can. |
 | `compare(stand_in, data, centers)` | Returns a `Comparison`, with `full_cost`, `stand_in_cost` and `relative_error()`. The data has to be the stand-in's own (see below). For data in chunks, add up each one's `cost` and build the `Comparison` yourself. |
 | `cost(points, centers)` | Adds up each point's weight times its squared distance to the nearest center. |
+| `find(points, clusters, edit rng, tries = 10)` | Returns a `Found`, with `centers` and their `cost`. See "Centers and labels" for this and the next two. |
+| `improve(points, centers, rounds)` | Returns an `Improved`, with `centers`, their `cost`, and how many `rounds` it kept. |
+| `label(points, centers)` | Returns a `Labeling`, with each point's center in `labels`, and each center's totals in `counts`, `weights` and `costs`. |
 | `Plan(data, clusters, limit, edit rng)` | The first half of `summarize`. `chance(at)` is a point's chance of being kept, and `draw(edit rng)` draws a stand-in. |
 
-A call fails with a `Problem` for a coordinate that isn't finite, a weight that isn't positive and finite, sizes that don't match, a cluster count or a limit below 1, no centers, data that isn't the stand-in's own, a `Comparison` with a cost that's negative or isn't finite, nothing to merge, a merge that would stand for more than 2^56 points, a squared distance, a cost or a total weight that overflows an F64, or, in `cost` and `compare`, a cost that underflows one.
+A call fails with a `Problem` for a coordinate that isn't finite, a weight that isn't positive and finite, sizes that don't match, a cluster count or a limit below 1, no centers, fewer than 1 try (`:no_tries`), no points to find centers in (`:no_points`), a negative number of rounds (`:negative_rounds`), data that isn't the stand-in's own, a `Comparison` with a cost that's negative or isn't finite, nothing to merge, a merge that would stand for more than 2^56 points, a squared distance, a cost or a total weight that overflows an F64, or, in a call that returns a cost, a cost or a squared distance that underflows one.
+
+A stand-in lives in one process. It can't be saved and rebuilt, so the chunks of a merge have to be summarized in the process that merges them.
+
+## Centers and labels
+These three calls work on any points, and respect their weights.
+- **`label`** gives each point, in order, the index of its nearest center, counted from 0. It goes by the squared distances that `cost` uses, and the lowest index wins a tie. A center with no points has a count, a weight and a cost of 0.
+- **`improve`** runs up to `rounds` rounds, which may be 0. A round labels the points, and moves each center to the weighted mean of its own. A center with none stays, and centers keep their order. A round that doesn't lower the cost is discarded, and ends the work. Nothing is random.
+- **`find`** makes several tries, improves each for up to 100 rounds, and returns the cheapest. A try starts from centers that are spread by distance-weighted drawing, each the best of a few draws (greedy k-means++). You get exactly `clusters` centers, or if the points are in that many different places or fewer, exactly those places, at a cost of 0. They're in ascending order of their first coordinate, then their second, and so on, and each is the label of at least one point. The same points and seed give the same answer on any number of cores.
+
+`label` and `improve` refuse whatever `cost` refuses, for the same reason, and accept empty data. NOTES.md says when else huge or tiny numbers are refused.
+
+When you read the answers:
+- **The centers found needn't be the best possible.** More tries make a poor answer less likely. Take 16 groups of 5,000 points and two distant ones of 10, with a limit of 2,000. For at least 99 seeds of 100, the centers cost at most 5% more than the true ones, and each distant group gets its own (test/found_centers.stet).
+- **The cost on the stand-in tends to flatter the centers that were fitted to it.** Measure them on the data, with `cost` or `compare`.
+- **Counts from a stand-in aren't the data's.** They count the points that were kept, and remote points are kept far more often. A center's weight is only an estimate. Label the data to count its rows.
+
+On four cores, for 5 million points in 8 dimensions and 50 centers, `cost` takes about 30 ms, `label` about 40 ms, and `improve` about 70 ms for one round, which includes measuring the centers that you gave. Finding those centers in a stand-in of 5,000 takes 0.05 to 0.15 s (test/large.stet). Each time grows with points × centers × dimensions.
 
 ## Comparing with the right data
 `compare` refuses the data if any point of the stand-in, merged or not, isn't the data's point at the position that the stand-in gives. It fails with `:wrong_point`, which carries the lowest such position, counted from 0. Points are the same when all their coordinates are equal as numbers, with no tolerance, so 0 equals -0. Apart from the data's size and dimensions, that's the whole check:
@@ -86,11 +114,19 @@ These hold for every input and seed, as long as memory doesn't run out.
 - `cost` and `compare` refuse centers that are missing, aren't finite or have the wrong dimensions, and `compare` refuses data of the wrong size or dimensions. If none of that applies, `compare` refuses data that has a different point where the stand-in kept one, and names the lowest such position. Otherwise they can only fail by reporting an overflow or an underflow. A comparison's two numbers are what `cost` gives for the data and for the stand-in.
 - A stand-in's own data is never refused for its size or for a wrong point, after any number of merges.
 - `relative_error` refuses exactly the costs that are negative or aren't finite, and its answer is never negative or NaN.
+- Every point gets a label. No center is nearer to it than that one, and none with a lower index is as near, by the very squared distances that `cost` adds up. Each center's count is the number of points with its label.
+- `improve` returns as many centers as it was given, and they never cost more. If it kept a round they cost less, and if it didn't they're unchanged. It keeps no more rounds than you allow.
+- The cost that comes with found or improved centers is exactly what `cost` gives for them on the same points.
+- `find` returns from 1 to `clusters` centers, in ascending order, and each is the label of at least one point.
+- `label` and `improve` refuse whatever `cost` refuses, for the same reason. `improve` refuses a negative number of rounds, and `find` a cluster count below 1, fewer than 1 try and no points. Otherwise they can only fail by reporting an overflow or an underflow, and improving for 0 rounds can't fail.
 
-The proofs stop at the chances: they don't say that those are good ones, or that the draw is fair. So all that's said about accuracy and distant groups is only tested, as is that every call comes to an end.
+The proofs don't say where a round moves a center, that found centers are good ones, or that there are as many as you asked for. Those are only tested, as are each center's weight and cost.
+
+For stand-ins, the proofs stop at the chances: they don't say that those are good ones, or that the draw is fair. So all that's said about accuracy and distant groups is only tested, as is that every call comes to an end.
 
 ## What's only tested or checked
-- **Checked on every call:** no weight or cost that's returned is infinite, and a cost is only 0 if every point is on a center. The points' importances (the bounds of step 2) are each under 2, and add up to at most 4. If they didn't, `summarize`, `merge` and `Plan` would panic. That they add up to 1, or to a half when there's no cost to share, is tested on floats from the smallest to the largest.
-- **Tested against plain versions:** costs and errors, the rough centers, the bound on each point's share, and the chances that follow from it.
-- **Tested over many draws:** points are kept as often as their chances say, the cost is right on average, no set of points is lost more often than its chances allow, and the tables of errors and of lost groups above.
-- **Tested on generated inputs:** a group's chances add up to what its weight and distance promise, `summarize` gives the very points that its plan's draw would, small units change no chance and give no wrong cost, an overflow is only reported for huge numbers, and an underflow for tiny ones.
+- **Checked on every call:** no weight, cost or center that's returned is infinite or NaN, and a cost is only 0 if every point is on a center. The points' importances (the bounds of step 2) are each under 2, and add up to at most 4. If they didn't, `summarize`, `merge` and `Plan` would panic. That they add up to 1, or to a half when there's no cost to share, is tested on floats from the smallest to the largest.
+- **Tested against plain versions:** costs and errors, each center's weight and cost, the rounds of `improve`, the rough centers, the bound on each point's share, and the chances that follow from it.
+- **Tested over many draws:** points are kept as often as their chances say, the cost is right on average, no set of points is lost more often than its chances allow, the tables of errors and of lost groups above, and how good the found centers are.
+- **Tested on generated inputs:** a group's chances add up to what its weight and distance promise, `summarize` gives the very points that its plan's draw would, `find` gives as many centers as it should and the cheapest of its tries, small units change no chance and give no wrong cost, an overflow is only reported for huge numbers, and an underflow for tiny ones.
+- **Tested on one seed:** `find` gives the same answer on one core as on several.
