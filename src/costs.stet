@@ -158,6 +158,7 @@ simd fn range_cost(
     spec goal = distance_at(points, at, _centers)
     var nearest = [F64.infinity(); lanes]
     for number, batch in rows.chunks(points.dimensions) {
+      // The batches that are left are those of the centers from this batch on.
       invariant number + _rest.remaining().size == _centers.size.ceil_div(lanes)
       invariant every i, later in _rest.remaining() { is_batch(later, _centers, number + i) }
 
