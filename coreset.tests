@@ -418,3 +418,36 @@ test "centers found in a stand-in, and improved on the data, label the distant g
   expect improved.cost < cost(data, found.centers)
   expect label(data, improved.centers).counts.sorted() == [5, 5, 2000]
 }
+
+test "any numbers at all are labeled and improved on, or are refused and are huge or tiny" (
+  rows: List<(F64, F64)>,
+  places: List<F64>,
+) {
+  var data = Points(1)
+  for (x, weight) in rows {
+    data.add([x], weight.abs()) catch _ { continue }
+  }
+
+  starts = places.filter(x => x.is_finite()) + [1.0]
+  centers: List<List<F64>> = starts.map(x => [x])
+  (labeling, improved) = (label(data, centers), improve(data, centers, 1)) catch problem {
+    numbers = data.coordinates + data.weights + starts
+    is_huge = numbers.any(x => x.abs() > 1e100)
+    expect (problem is :overflow and is_huge)
+      or (problem is :underflow and (is_huge or numbers.any(x => 0.0 < x.abs() < 1e-50)))
+    return
+  }
+
+  // A center that moves ends up among its own points.
+  for index, center in improved.centers {
+    if center == centers[index] { continue }
+    own = List.filled_by(data.size(), at => at).filter(at => labeling.labels[at] == index)
+    expect own.any(at => data.point(at) <= center) and own.any(at => data.point(at) >= center)
+  }
+}
+
+test "the refusals of finding and improving say what's wrong" {
+  expect "{Problem.no_tries}" == "the number of tries has to be at least 1"
+  expect "{Problem.no_points}" == "there are no points to find centers in"
+  expect "{Problem.negative_rounds}" == "the number of rounds can't be negative"
+}

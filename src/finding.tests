@@ -68,7 +68,7 @@ test "any numbers at all give sound centers, or are refused and are huge or tiny
   clusters = rng.between(1, 4)
   found = find(points, clusters, 2, edit rng) catch problem {
     expect (problem is :overflow and numbers.any(x => x.abs() > 1e100))
-      or (problem is :underflow and numbers.any(x => 0.0 < x.abs() < 1e-80 or x.abs() > 1e100))
+      or (problem is :underflow and numbers.any(x => 0.0 < x.abs() < 1e-50 or x.abs() > 1e100))
     return
   }
 

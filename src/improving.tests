@@ -126,6 +126,11 @@ test "a round whose weight or cost a float can't hold is refused" {
   expect improve(Points.weighted(1, [0.0, 1.0], [1e308, 1e308]), [[0.0]], 1) fails :overflow
   expect improve(Points(1, [0.0, 1e-200]), [[1.0]], 1) fails :underflow
 
+  // The mean is just off the heavy point, where the cost is too small for that weight.
+  uneven = Points.weighted(1, [1e-80, 0.0], [1e-80, 1e68])
+  expect costs.total(uneven, [[1e-228]]) fails :underflow
+  expect improve(uneven, [[1.0]], 1) fails :underflow
+
   // The mean is cheaper, but the light point's squared distance to it overflows.
   expect improve(Points.weighted(1, [-1e154, 1e154], [1e-9, 1.0]), [[0.0]], 1) fails :overflow
 
