@@ -1,8 +1,7 @@
 # Notes
 
 ## Open questions about the spec
-- **Should `label` refuse when just one center's cost is too small for a float?** It does, as an underflow, though `cost` accepts the total. The points 1e-200 and 5 with the centers 0 and 4 cost 1 in all, but the first center's cost would come out as 0, which says that its points are all on it.
-- **What should `find` do with places so close that their squared distance rounds to 0,** such as 0 and 1e-200 for 2 clusters? The centers have to be those places, and each has to be some point's label, which can't both hold. It refuses them as an underflow.
+None.
 
 ## Rules that must always hold
 1. Every point in my stand-in is one of my own points, and has a positive weight.
@@ -31,8 +30,9 @@
 - Data is refused as an overflow if a squared distance to the first rough center overflows, however light the point. That center is random, so data about 1e154 wide may be refused for only some seeds.
 - `point(at)` and `chance(at)` panic for a position that's out of range, as a list's index does.
 - `improve` reports what `cost` refuses before a negative number of rounds. `find` reports the cluster count, then the tries, then no points.
-- `label` refuses a center whose total weight overflows, or whose cost overflows or is too small to be trusted, by the same measure as `cost`.
+- `label` refuses a center whose total weight overflows, or whose cost overflows or is too small to be trusted, by the same measure as `cost`. That's so even if the total cost is fine, as for the points 1e-200 and 5 with the centers 0 and 4.
 - `improve` refuses if a round needs a center's total weight and that overflows, if the moved centers' cost overflows, or if it's lower and too small to be trusted. Centers that cost 0 need no round.
 - In `find`, a center that ends up with no points moves to the point that's farthest from any center, and the try goes on with the rounds that it has left. The first of equally cheap tries wins.
 - `find` passes over a try that overflows, and is refused if they all do. A try starts on some of the points, so that can happen when the best centers' cost would just fit. An underflow in any try is refused, since that try may be the cheapest.
+- `find` refuses, as an underflow, to return places so close that their squared distance rounds to 0, such as 0 and 1e-200 for 2 clusters. They couldn't each be some point's label.
 - When `find` returns the points' own places, a coordinate of -0 is given as 0, and the generator isn't used.
