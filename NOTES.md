@@ -1,7 +1,8 @@
 # Notes
 
 ## Open questions about the spec
-None.
+- **What should happen when the named points fill the limit, and there are other points too?** The ticket doesn't say. It's refused with `:too_many_named`, by a summary, a plan and a merge alike. More named points than the limit can't meet both rule 2 and rule 13. Exactly as many would leave the others no chance, and so nothing to make up for their cost (rule 5). One free place is enough, and data that fits is never refused for this.
+- **Is it right that the promise to distant groups (rule 6) goes by the places that the named points leave?** Named points count towards the limit, as in the ticket's cases. So with 990 named and a limit of 1,000, the others get what a limit of 10 promises, since 10 places can't give more. The alternative is to refuse a list that takes more than some share of the limit, and the ticket gives no such share.
 
 ## Rules that must always hold
 1. Every point in my stand-in is one of my own points, and has a positive weight.
@@ -16,9 +17,13 @@ None.
 10. No center is nearer to a point than the one it's labeled with.
 11. Improving never gives me centers that cost more than the ones I gave.
 12. The cost that comes with found or improved centers is exactly what I get by measuring them on the same points.
+13. Every point that I name is in the stand-in that I get, with its own weight, after any number of merges.
+14. If I name nothing, I get the same stand-in for the same seed as before points could be named.
 
 ## Other rules that a user would notice
-- The number of rough centers is the cluster count, but is kept under half the limit (and at least 1), so that every rough group keeps a point. A cluster count above the limit or the number of points is accepted.
+- The number of rough centers is the cluster count, but is kept under half of the places that named points leave (and at least 1), so that every rough group keeps a point. A cluster count above the limit or the number of points is accepted.
+- `summarize` and `Plan` report the cluster count, then the limit, then a named position that's out of range, then too many named points, and then an overflow.
+- Named points play no part in the others' chances, so however heavy or remote they are, they can't cause an overflow in a summary or a merge.
 - A stand-in's points are in their original order. Points in the same place aren't combined.
 - A stand-in's total weight matches the data's on average, and not exactly. It isn't rescaled, since that would bias the cost.
 - Empty data is accepted, and gives an empty stand-in whose cost is 0.
