@@ -84,6 +84,28 @@ test "a summary is one draw from a plan, and a seed repeats it" (seed: u32) {
     == Plan(data, 4, limit, edit same_rng).draw(edit same_rng)
 }
 
+// These answers were recorded before points could be named.
+test "a seed gives the stand-ins that it always has" {
+  var rng = random.new(1)
+  data = Points.weighted(
+    1,
+    List.filled_by(40, at => F64(at * at)),
+    List.filled_by(40, at => F64(1 + at % 3)),
+  )
+
+  summary = summarize(data, 2, 6, edit rng)
+  drawn = Plan(data, 3, 7, edit rng).draw(edit rng)
+  merged = merge([summary, drawn], 2, 5, edit rng)
+  expect summary.positions == [8, 12, 26, 28, 34, 36]
+  expect drawn.positions == [4, 6, 19, 25, 28, 33, 38]
+  expect merged.positions == [12, 28, 65, 68, 78]
+  expect merged.points.weights == [
+    52.17149143670815, 29.549911138622843, 27.88407158478169, 29.549911138622804,
+    14.561140812225233,
+  ]
+  expect rng.next() == 14169508651843390294
+}
+
 test "a point whose chance is one comes through a summary and a merge with its own weight" (
   seed: u32,
 ) {
