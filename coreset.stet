@@ -27,24 +27,45 @@ pub type Mismatch = problem.Mismatch
 
 // Returns a stand-in of at most `limit` points, to be tried with up to `clusters` centers. Data
 // that already fits is returned whole. To see each point's chance, make a Plan and draw from that.
-pub fn summarize(data: Points, clusters: Int, limit: Int, edit rng: random.Rng) -> StandIn
-    fails Problem {
+//
+// The points at the `named` positions are kept with their own weights. They count towards the
+// limit, and unless the data fits they have to leave room for at least one other point.
+pub fn summarize(
+  data: Points,
+  clusters: Int,
+  limit: Int,
+  edit rng: random.Rng,
+  named: [Int] = [],
+) -> StandIn fails Problem {
   claim never panics except [importances_are_wrong]
-  claim if clusters < 1 or limit < 1 { fails } else { succeeds or fails :overflow }
+  claim if clusters < 1 {
+    fails :no_clusters
+  } else if limit < 1 {
+    fails :no_room
+  } else if stand_ins.first_outside(named, data) is some(first) {
+    fails :bad_position(at) and at == first
+  } else if Set.of(named).size >= limit and data.size() > limit {
+    fails :too_many_named(count) and count == Set.of(named).size
+  } else {
+    succeeds or fails :overflow
+  }
+
   claim if succeeds {
     result.points.size() == min(limit, data.size()) and result.is_drawn_from(data)
   }
 
-  claim if clusters >= 1 and limit >= max(1, data.size()) {
+  claim if clusters >= 1
+      and limit >= max(1, data.size())
+      and stand_ins.first_outside(named, data) is none {
     succeeds and identical(result.points, data)
   }
 
   // The chances are those that a caller would see in a Plan, given the same generator.
   claim if succeeds {
-    result.follows(stand_ins.plan_for(data, clusters, limit, old rng))
+    result.follows(stand_ins.plan_for(data, clusters, limit, old rng, named))
   }
 
-  plan = Plan(data, clusters, limit, edit rng)
+  plan = Plan(data, clusters, limit, edit rng, named)
   prove every weight in data.weights { identical(weight, weight / 1.0) }
   if plan.size() == data.size() { stand_ins.whole(data) } else { plan.draw(edit rng) }
 }

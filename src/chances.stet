@@ -1,6 +1,7 @@
 // Turns scores into each point's chance of being kept.
 
 import ./importance { Score, max_total_score }
+import ./naming
 
 // A point's chance is its tickets divided by `whole`. Chances are exact fractions so that they add
 // up to exactly `count`, which is how many points a draw keeps. `whole` is small enough that only a
@@ -65,6 +66,17 @@ pub fn Chances.in_proportion(scores: [Score], count: Size) -> Chances {
   chances = Chances { tickets, whole: total, count }
   prove are_capped_multiples(chances, scores, places)
   chances
+}
+
+// Given the chances of the points that aren't named, adds a chance of one for each that is.
+pub fn Chances.with_named(self, is_named: [Bool]) -> Chances {
+  proved require @tickets.size == is_named.count(mark => not mark)
+
+  Chances {
+    tickets: naming.fill_in(@tickets, is_named, @whole),
+    whole: @whole,
+    count: @count + is_named.count(mark => mark),
+  }
 }
 
 pub fn Chances.of(self, at: Int) -> F64 {

@@ -82,7 +82,8 @@ fn meet(a: Entrant, b: Entrant, whole: Int, roll: fn(Int) -> Int) -> Outcome {
   Outcome { kept: winner.at, waiting: Entrant { at: loser.at, tickets: pool - whole } }
 }
 
-fn positions_of(marks: [Bool]) -> List<Int> {
+// Returns the positions that are marked, in ascending order.
+pub fn positions_of(marks: [Bool]) -> List<Int> {
   claim result.size == marks.count(mark => mark)
   claim every at in result { 0 <= at < marks.size }
   claim every i in 1..result.size { result[i - 1] < result[i] }

@@ -8,6 +8,8 @@ pub type Problem =
   | bad_weight(Int)
   | no_clusters
   | no_room
+  | bad_position(Int)
+  | too_many_named(Int)
   | nothing_to_merge
   | too_much_data
   | no_centers
@@ -34,6 +36,9 @@ pub Problem is Shown {
       :bad_weight(at) => "the weight of point {at} isn't positive and finite"
       :no_clusters => "the cluster count has to be at least 1"
       :no_room => "the size limit has to be at least 1"
+      :bad_position(at) => "position {at} is named, but the data has no point there"
+      :too_many_named(count) =>
+        "the named points need {count} of the size limit's places, and leave none for others"
       :nothing_to_merge => "a merge needs at least one stand-in"
       :too_much_data => "a merge can stand for at most 2^56 points"
       :no_centers => "a cost needs at least one center"

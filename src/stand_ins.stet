@@ -5,6 +5,7 @@ import random
 import ./chances { Chances }
 import ./importance
 import ./lottery
+import ./naming
 import ./points { Points }
 import ./problem { Problem }
 import ./rough
@@ -30,16 +31,36 @@ pub type Plan { data: read Points, chances: Chances, groups: List<Int>, group_co
   claim every group in @groups { 0 <= group < @group_count }
 
 // Works out the chances for a stand-in of at most `limit` points, to be tried with up to `clusters`
-// centers.
-pub fn Plan.new(data: Points, clusters: Int, limit: Int, edit rng: random.Rng) -> Plan
-    fails Problem {
+// centers. The points at the `named` positions get a chance of one.
+pub fn Plan.new(
+  data: Points,
+  clusters: Int,
+  limit: Int,
+  edit rng: random.Rng,
+  named: [Int] = [],
+) -> Plan fails Problem {
   claim never panics except [importance.importances_are_wrong]
   claim if succeeds {
     identical(result.data, data) and result.size() == min(limit, data.size())
   }
 
-  claim if clusters < 1 or limit < 1 { fails } else { succeeds or fails :overflow }
-  claim if clusters >= 1 and limit >= max(1, data.size()) {
+  claim if clusters < 1 {
+    fails :no_clusters
+  } else if limit < 1 {
+    fails :no_room
+  } else if first_outside(named, data) is some(first) {
+    fails :bad_position(at) and at == first
+  } else if Set.of(named).size >= limit and data.size() > limit {
+    fails :too_many_named(count) and count == Set.of(named).size
+  } else {
+    succeeds or fails :overflow
+  }
+
+  claim if succeeds {
+    every at in named { result.chance(at) == 1.0 }
+  }
+
+  claim if clusters >= 1 and limit >= max(1, data.size()) and first_outside(named, data) is none {
     succeeds and every at in 0..data.size() { result.chance(at) == 1.0 }
   }
 
@@ -49,6 +70,34 @@ pub fn Plan.new(data: Points, clusters: Int, limit: Int, edit rng: random.Rng) -
 
   if clusters < 1 { fail :no_clusters }
   if limit < 1 { fail :no_room }
+  if named.is_empty() { return plan_by_chance(data, clusters, limit, edit rng) }
+
+  is_named = naming.marks(named, data.size())
+  if data.size() <= limit { return plan_by_chance(data, clusters, limit, edit rng) }
+
+  // With no place left for the other points, nothing would make up for their cost.
+  named_count = is_named.count(mark => mark)
+  if named_count >= limit { fail :too_many_named(named_count) }
+
+  // The others are planned as if they were all of the data. Heavy or remote named points would
+  // otherwise draw the rough centers away from the distant groups that need them.
+  other_positions = lottery.positions_of(is_named.map(mark => not mark))
+  others = data.subset(other_positions, other_positions.map(at => data.weights[at]))
+  rest = plan_by_chance(others, clusters, limit - named_count, edit rng)
+  Plan {
+    data,
+    chances: rest.chances.with_named(is_named),
+    // A certain point meets no other in the lottery, so any group will do.
+    groups: naming.fill_in(rest.groups, is_named, 0),
+    group_count: rest.group_count,
+  }
+}
+
+// Returns the plan for points of which none is named.
+fn plan_by_chance(data: Points, clusters: Int, limit: Int, edit rng: random.Rng) -> Plan
+    fails Problem {
+  require clusters >= 1, limit >= 1
+
   if data.size() <= limit {
     chances = Chances.certain(data.size())
     return Plan { data, chances, groups: List.filled(data.size(), 0), group_count: 1 }
@@ -67,9 +116,10 @@ pub fn Plan.new(data: Points, clusters: Int, limit: Int, edit rng: random.Rng) -
 }
 
 // Returns the plan that a generator in this state leads to. It's for claims, which can't edit one.
-pub fn plan_for(data: Points, clusters: Int, limit: Int, rng: random.Rng) -> Plan fails Problem {
+pub fn plan_for(data: Points, clusters: Int, limit: Int, rng: random.Rng, named: [Int] = []) -> Plan
+    fails Problem {
   var own_rng = copy rng
-  Plan(data, clusters, limit, edit own_rng)
+  Plan(data, clusters, limit, edit own_rng, named)
 }
 
 // How many points a draw keeps.
@@ -213,6 +263,11 @@ pub spec fn StandIn.follows_through(self, plan: Plan, joined: StandIn) -> Bool {
       }
     }
   }
+}
+
+// The first of these positions at which the data has no point.
+pub spec fn first_outside(named: [Int], data: Points) -> Int? {
+  named.first_where(at => at < 0 or at >= data.size())
 }
 
 pub spec fn can_be_merged(parts: [StandIn]) -> Bool {
