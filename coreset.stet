@@ -67,18 +67,27 @@ pub fn summarize(
 
   plan = Plan(data, clusters, limit, edit rng, named)
   prove every weight in data.weights { identical(weight, weight / 1.0) }
-  if plan.size() == data.size() { stand_ins.whole(data) } else { plan.draw(edit rng) }
+  if plan.size() == data.size() { stand_ins.whole(plan) } else { plan.draw(edit rng) }
 }
 
 // Merges the stand-ins of separate chunks into one of at most `limit` points. Its data is the
-// chunks laid end to end, in this order, so that's what its positions refer to.
+// chunks laid end to end, in this order, so that's what its positions refer to. Named points are
+// kept with their weights, and stay named.
 pub fn merge(parts: [StandIn], clusters: Int, limit: Int, edit rng: random.Rng) -> StandIn
     fails Problem {
   spec total = parts.sum(part => part.points.size())
+  spec named_count = parts.sum(part => part.named.size)
   spec is_valid = stand_ins.can_be_merged(parts) and clusters >= 1 and limit >= 1
 
   claim never panics except [importances_are_wrong]
-  claim if is_valid { succeeds or fails :overflow } else { fails }
+  claim if not is_valid {
+    fails
+  } else if named_count >= limit and total > limit {
+    fails :too_many_named(count) and count == named_count
+  } else {
+    succeeds or fails :overflow
+  }
+
   claim if succeeds {
     result.points.size() == min(limit, total) and result.is_merged_from(parts)
   }
@@ -96,11 +105,12 @@ pub fn merge(parts: [StandIn], clusters: Int, limit: Int, edit rng: random.Rng) 
   // The chances are those of a Plan for all the parts' points, given the same generator.
   claim if succeeds {
     all = stand_ins.join(parts)
-    result.follows_through(stand_ins.plan_for(all.points, clusters, limit, old rng), all)
+    plan = stand_ins.plan_for(all.points, clusters, limit, old rng, stand_ins.named_indexes(all))
+    result.follows_through(plan, all)
   }
 
   joined = stand_ins.join(parts)
-  smaller = summarize(joined.points, clusters, limit, edit rng)
+  smaller = summarize(joined.points, clusters, limit, edit rng, stand_ins.named_indexes(joined))
 
   // Without this step, the claim about parts that fit needs the prover's longer search.
   prove if total <= limit { smaller.is_all_of(parts) }

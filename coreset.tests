@@ -585,6 +585,85 @@ test "named points that are huge and remote don't overflow, or cost a distant gr
   for at in 510..513 { expect weight_at(stand_in, at) == size }
 }
 
+test "named points stay named through merges" (seed: u32) {
+  var rng = random.new(seed)
+  first = summarize(counting(100), 2, 20, edit rng, named: [3])
+  second = summarize(counting(100, start: 100), 2, 20, edit rng, named: [0, 99])
+  merged = merge([first, second], 2, 12, edit rng)
+  again = merge([merged], 2, 8, edit rng)
+  expect merged.points.size() == 12 and again.points.size() == 8
+  for stand_in in [merged, again] {
+    for at in [3, 100, 199] { expect weight_at(stand_in, at) == 1.0 }
+    expect compare(stand_in, counting(200), [[0.0]]).full_cost == 2_646_700.0
+  }
+}
+
+test "a point stays named if its chunk was returned whole" (seed: u32) {
+  var rng = random.new(seed)
+  first = summarize(counting(100), 2, 20, edit rng, named: [3])
+  whole = summarize(one_two_three(), 2, 5, edit rng, named: [1])
+  merged = merge([first, whole], 2, 8, edit rng)
+  expect merged.points.size() == 8
+  expect weight_at(merged, 3) == 1.0 and weight_at(merged, 101) == 2.0
+}
+
+test "a merge is refused if its named points fill the limit, unless the parts fit" (seed: u32) {
+  var rng = random.new(seed)
+  part = summarize(counting(10), 2, 3, edit rng, named: [2, 7])
+  expect merge([part, part], 2, each(1, 3, 4), edit rng) fails :too_many_named(4)
+  expect merge([part, part], 0, 4, edit rng) fails :no_clusters
+  expect merge([part, part], 2, 5, edit rng).named == [2, 7, 12, 17]
+
+  all_named = summarize(counting(2), 2, 2, edit rng, named: [0, 1])
+  expect merge([all_named, all_named], 2, 4, edit rng).named == [0, 1, 2, 3]
+}
+
+test "just the named rows stay named, with their own weights, through any merges" (
+  chunks: List<Chunk>,
+  seed: u32,
+) {
+  var rng = random.new(seed), data = Points(2), named_rows = List<Int>()
+  var parts: List<StandIn> = [summarize(Points(2), 1, 1, edit rng)]
+  for chunk in chunks {
+    points = scattered(chunk.size, 2, edit rng)
+    named = List.filled_by(rng.between(0, chunk.size), _ => rng.below(chunk.size))
+    named_rows.extend(named.map(at => data.size() + at))
+    for at, weight in points.weights { data.add(points.point(at), weight) }
+    plan = Plan(points, 2, Set.of(named).size + chunk.limit + 1, edit rng, named)
+    parts.push(plan.draw(edit rng))
+
+    // This merges the last few parts, or none.
+    last = parts.split_off(rng.between(0, parts.size))
+    if last.is_empty() { continue }
+    parts.push(merge(last, 2, last.sum(part => part.named.size) + rng.between(1, 12), edit rng))
+  }
+
+  expected = Set.of(named_rows).keys().sorted()
+  merged = merge(parts, 2, expected.size + rng.between(1, 4), edit rng)
+  expect merged.named == expected
+  for at in expected { expect weight_at(merged, at) == data.weights[at] }
+  for i, at in merged.positions { expect merged.points.point(i) == data.point(at) }
+}
+
+test "with named points, a summary's cost and a merge's are the data's on average" {
+  var rng = random.new(18), summarized = 0.0, merged = 0.0
+  data = scattered(60, 2, edit rng)
+  centers: List<List<F64>> = [[-5.0, 0.0], [10.0, 3.0]]
+
+  // The merge has one place for all the other points, or several.
+  limit = each(6, 10)
+  runs = 3000
+  for _ in 0..runs {
+    stand_in = summarize(data, 2, 16, edit rng, named: [0, 7, 8, 31, 59])
+    summarized += plain_cost(stand_in.points, centers)
+    merged += plain_cost(merge([stand_in], 2, limit, edit rng).points, centers)
+  }
+
+  for sum in [summarized, merged] {
+    expect is_close(sum / F64(runs), plain_cost(data, centers), 0.03)
+  }
+}
+
 test "the refusals of named points say what's wrong" {
   expect "{Problem.bad_position(-1)}" == "position -1 is named, but the data has no point there"
   expect "{Problem.too_many_named(3)}"

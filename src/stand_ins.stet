@@ -18,17 +18,30 @@ pub type StandIn {
   pub readonly points: Points,
   // Where each of the points is in the data, to look up a label or a row by.
   pub readonly positions: List<Int>,
+  // The positions that were named, in ascending order. A merge keeps those points too.
+  pub readonly named: List<Int>,
   // How many points the data has.
   pub readonly data_size: Size,
 }
   claim @positions.size == @points.size()
   claim every at in @positions { 0 <= at < @data_size }
   claim are_ascending(@positions)
+  claim are_ascending(@named) and every at in @named { @positions.has(at) }
 
 // Each point's chance of being kept. It borrows the points, and can be drawn from many times.
-pub type Plan { data: read Points, chances: Chances, groups: List<Int>, group_count: Size }
+pub type Plan {
+  data: read Points,
+  chances: Chances,
+  groups: List<Int>,
+  group_count: Size,
+  named: List<Int>,
+}
   claim @chances.tickets.size == @data.size() and @groups.size == @data.size()
   claim every group in @groups { 0 <= group < @group_count }
+  claim are_ascending(@named)
+  claim every at in @named {
+    0 <= at < @data.size() and @chances.tickets[at] == @chances.whole
+  }
 
 // Works out the chances for a stand-in of at most `limit` points, to be tried with up to `clusters`
 // centers. The points at the `named` positions get a chance of one.
@@ -73,23 +86,26 @@ pub fn Plan.new(
   if named.is_empty() { return plan_by_chance(data, clusters, limit, edit rng) }
 
   is_named = naming.marks(named, data.size())
-  if data.size() <= limit { return plan_by_chance(data, clusters, limit, edit rng) }
+  positions = lottery.positions_of(is_named)
+  if data.size() <= limit {
+    return Plan { ..plan_by_chance(data, clusters, limit, edit rng), named: positions }
+  }
 
   // With no place left for the other points, nothing would make up for their cost.
-  named_count = is_named.count(mark => mark)
-  if named_count >= limit { fail :too_many_named(named_count) }
+  if positions.size >= limit { fail :too_many_named(positions.size) }
 
   // The others are planned as if they were all of the data. Heavy or remote named points would
   // otherwise draw the rough centers away from the distant groups that need them.
   other_positions = lottery.positions_of(is_named.map(mark => not mark))
   others = data.subset(other_positions, other_positions.map(at => data.weights[at]))
-  rest = plan_by_chance(others, clusters, limit - named_count, edit rng)
+  rest = plan_by_chance(others, clusters, limit - positions.size, edit rng)
   Plan {
     data,
     chances: rest.chances.with_named(is_named),
     // A certain point meets no other in the lottery, so any group will do.
     groups: naming.fill_in(rest.groups, is_named, 0),
     group_count: rest.group_count,
+    named: positions,
   }
 }
 
@@ -100,7 +116,7 @@ fn plan_by_chance(data: Points, clusters: Int, limit: Int, edit rng: random.Rng)
 
   if data.size() <= limit {
     chances = Chances.certain(data.size())
-    return Plan { data, chances, groups: List.filled(data.size(), 0), group_count: 1 }
+    return Plan { data, chances, groups: List.filled(data.size(), 0), group_count: 1, named: [] }
   }
 
   // Half of the places are shared equally among the groups. With too many groups for each to be
@@ -112,7 +128,13 @@ fn plan_by_chance(data: Points, clusters: Int, limit: Int, edit rng: random.Rng)
   points = magnified else data
   clustering = rough.cluster(points, center_count, edit rng)
   chances = Chances.in_proportion(importance.scores(points, clustering), limit)
-  Plan { data, chances, group_count: clustering.centers.size, groups: take clustering.groups }
+  Plan {
+    data,
+    chances,
+    group_count: clustering.centers.size,
+    groups: take clustering.groups,
+    named: [],
+  }
 }
 
 // Returns the plan that a generator in this state leads to. It's for claims, which can't edit one.
@@ -146,15 +168,26 @@ pub fn Plan.draw(self, edit rng: random.Rng) -> StandIn fails Problem {
   positions = lottery.draw(@chances, @groups, @group_count, edit rng)
   weights = positions.map(at => @data.weights[at] / @chance(at))
   if weights.any(weight => not weight.is_finite()) { fail :overflow }
-  StandIn { points: @data.subset(positions, weights), positions, data_size: @data.size() }
+  StandIn {
+    points: @data.subset(positions, weights),
+    positions,
+    named: @named,
+    data_size: @data.size(),
+  }
 }
 
-// Returns a stand-in that has all of the data.
-pub fn whole(data: Points) -> StandIn {
-  claim identical(result.points, data) and result.is_drawn_from(data)
-  claim every at in 0..data.size() { result.positions[at] == at and result.positions.has(at) }
+// Returns a stand-in that has all of the plan's data.
+pub fn whole(plan: Plan) -> StandIn {
+  claim identical(result.points, plan.data) and result.is_drawn_from(plan.data)
+  claim every at in 0..plan.data.size() { result.positions[at] == at and result.positions.has(at) }
 
-  StandIn { points: data, positions: List.filled_by(data.size(), at => at), data_size: data.size() }
+  size = plan.data.size()
+  StandIn {
+    points: plan.data,
+    positions: List.filled_by(size, at => at),
+    named: plan.named,
+    data_size: size,
+  }
 }
 
 // Returns a stand-in for the parts' data, laid end to end, that has all of the parts' points.
@@ -167,15 +200,22 @@ pub fn join(parts: [StandIn]) -> StandIn fails Problem {
   }
 
   first = parts.first() else fail :nothing_to_merge
-  var points = Points(first.points.dimensions), positions = List<Int>(), data_size: Size = 0
+  var points = Points(first.points.dimensions), data_size: Size = 0
+  var positions = List<Int>(), named = List<Int>()
   for part in parts {
     points.extend(part.points)
     if part.data_size > Size.largest() - data_size { fail :too_much_data }
     for at in part.positions { positions.push(data_size + at) }
+    for at in part.named { named.push(data_size + at) }
     data_size += part.data_size
   }
 
-  StandIn { points, positions, data_size }
+  StandIn { points, positions, named, data_size }
+}
+
+// Returns where the named points are among the stand-in's own points.
+pub fn named_indexes(stand_in: StandIn) -> List<Int> {
+  stand_in.named.map(position => stand_in.positions.partition_point(at => at < position))
 }
 
 // Given a stand-in for `larger`'s points, returns it as one for `larger`'s data.
@@ -183,7 +223,8 @@ pub fn trace_back(take smaller: StandIn, larger: StandIn) -> StandIn {
   require smaller.data_size == larger.points.size()
 
   positions = smaller.positions.map(at => larger.positions[at])
-  StandIn { points: take smaller.points, positions, data_size: larger.data_size }
+  named = smaller.named.map(at => larger.positions[at])
+  StandIn { points: take smaller.points, positions, named, data_size: larger.data_size }
 }
 
 // Fails unless the data has each of the stand-in's points at the position that it gives.
