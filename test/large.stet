@@ -49,6 +49,36 @@ fn cluster_and_label(stand_in: StandIn, data: Points, edit rng: random.Rng) {
   }
 }
 
+// Names one row in every 5,000, and then nearly all of them.
+fn keep_named(data: Points, centers: [List<F64>], edit rng: random.Rng) {
+  few = List.filled_by(size / 5000, i => i * 5000)
+  stand_in = timed(
+    "summarize, naming {few.size}",
+    () => coreset.summarize(data, clusters, limit, edit rng, named: few),
+  )
+  check(stand_in, data, centers)
+  check_named(stand_in, few)
+
+  most = List.filled_by(size - 3, at => at)
+  large = timed(
+    "summarize, naming {most.size}",
+    () => coreset.summarize(data, clusters, size - 1, edit rng, named: most),
+  )
+  check_named(timed("merge that", () => coreset.merge([large], clusters, size - 2, edit rng)), most)
+}
+
+// The named positions have to be in ascending order.
+fn check_named(stand_in: StandIn, named: [Int]) {
+  var found = 0
+  for i, at in stand_in.positions {
+    if named.get(found) == at and stand_in.points.weights[i] == 1.0 { found += 1 }
+  }
+
+  if found < named.size {
+    fail Wrong { what: "named point {named[found]} is lost or reweighted" }
+  }
+}
+
 // The points lie around centers that are about `separation` apart on each axis. A few of those
 // centers have most of the points.
 fn run(separation: F64, edit rng: random.Rng) {
@@ -73,6 +103,7 @@ fn run(separation: F64, edit rng: random.Rng) {
   // This draws from a copy, so that it doesn't change the next run's data.
   var own_rng = copy rng
   cluster_and_label(merged, data, edit own_rng)
+  keep_named(data, centers, edit own_rng)
 }
 
 fn main() {
