@@ -12,6 +12,7 @@ import ./src/finding
 import ./src/importance { importances_are_wrong }
 import ./src/improving
 import ./src/labels
+import ./src/naming { count_different }
 import ./src/points
 import ./src/problem
 import ./src/stand_ins
@@ -44,8 +45,8 @@ pub fn summarize(
     fails :no_room
   } else if stand_ins.first_outside(named, data) is some(first) {
     fails :bad_position(at) and at == first
-  } else if Set.of(named).size >= limit and data.size() > limit {
-    fails :too_many_named(count) and count == Set.of(named).size
+  } else if count_different(named) >= limit and data.size() > limit {
+    fails :too_many_named(count) and count == count_different(named)
   } else {
     succeeds or fails :overflow
   }
@@ -58,6 +59,12 @@ pub fn summarize(
       and limit >= max(1, data.size())
       and stand_ins.first_outside(named, data) is none {
     succeeds and identical(result.points, data)
+  }
+
+  // No named point is lost or reweighted, and no other point becomes named.
+  claim if succeeds {
+    (every at in named { result.has_named(at, data.weights[at]) })
+      and every at in result.named { named.has(at) }
   }
 
   // The chances are those that a caller would see in a Plan, given the same generator.
@@ -102,6 +109,12 @@ pub fn merge(parts: [StandIn], clusters: Int, limit: Int, edit rng: random.Rng) 
     }
   }
 
+  // A named point keeps its weight and stays named, so this too carries through any number of
+  // merges. No other point becomes named.
+  claim if succeeds {
+    result.has_all_named_in(parts) and result.named.size == named_count
+  }
+
   // The chances are those of a Plan for all the parts' points, given the same generator.
   claim if succeeds {
     all = stand_ins.join(parts)
@@ -110,11 +123,25 @@ pub fn merge(parts: [StandIn], clusters: Int, limit: Int, edit rng: random.Rng) 
   }
 
   joined = stand_ins.join(parts)
-  smaller = summarize(joined.points, clusters, limit, edit rng, stand_ins.named_indexes(joined))
+  named = stand_ins.named_indexes(joined)
+  prove count_different(named) == named_count
+  prove stand_ins.first_outside(named, joined.points) is none
+  smaller = summarize(joined.points, clusters, limit, edit rng, named)
 
   // Without this step, the claim about parts that fit needs the prover's longer search.
   prove if total <= limit { smaller.is_all_of(parts) }
-  stand_ins.trace_back(smaller, joined)
+  prove every j, at in joined.positions {
+    if joined.named.has(at) {
+      named.has(j) and smaller.has_named(j, joined.points.weights[j])
+    }
+  }
+
+  merged = stand_ins.trace_back(smaller, joined)
+  prove every j, at in joined.positions {
+    if joined.named.has(at) { merged.has_named(at, joined.points.weights[j]) }
+  }
+
+  merged
 }
 
 // Returns the sum of each point's weight times its squared distance to the nearest center.

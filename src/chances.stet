@@ -70,7 +70,12 @@ pub fn Chances.in_proportion(scores: [Score], count: Size) -> Chances {
 
 // Given the chances of the points that aren't named, adds a chance of one for each that is.
 pub fn Chances.with_named(self, is_named: [Bool]) -> Chances {
-  proved require @tickets.size == is_named.count(mark => not mark)
+  proved require @tickets.size == is_named.count(mark => not mark) and @count <= @tickets.size
+  claim result.count == @count + is_named.count(mark => mark)
+    and result.tickets.size == is_named.size
+  claim every at, mark in is_named {
+    if mark { result.tickets[at] == result.whole }
+  }
 
   Chances {
     tickets: naming.fill_in(@tickets, is_named, @whole),

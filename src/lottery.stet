@@ -85,7 +85,7 @@ fn meet(a: Entrant, b: Entrant, whole: Int, roll: fn(Int) -> Int) -> Outcome {
 // Returns the positions that are marked, in ascending order.
 pub fn positions_of(marks: [Bool]) -> List<Int> {
   claim result.size == marks.count(mark => mark)
-  claim every at in result { 0 <= at < marks.size }
+  claim every at in result { 0 <= at < marks.size and marks[at] }
   claim every i in 1..result.size { result[i - 1] < result[i] }
   claim every at, mark in marks {
     if mark { result.has(at) }

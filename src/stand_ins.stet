@@ -5,7 +5,7 @@ import random
 import ./chances { Chances }
 import ./importance
 import ./lottery
-import ./naming
+import ./naming { count_different }
 import ./points { Points }
 import ./problem { Problem }
 import ./rough
@@ -63,14 +63,15 @@ pub fn Plan.new(
     fails :no_room
   } else if first_outside(named, data) is some(first) {
     fails :bad_position(at) and at == first
-  } else if Set.of(named).size >= limit and data.size() > limit {
-    fails :too_many_named(count) and count == Set.of(named).size
+  } else if count_different(named) >= limit and data.size() > limit {
+    fails :too_many_named(count) and count == count_different(named)
   } else {
     succeeds or fails :overflow
   }
 
   claim if succeeds {
-    every at in named { result.chance(at) == 1.0 }
+    (every at in named { result.chance(at) == 1.0 and result.named.has(at) })
+      and every at in result.named { named.has(at) }
   }
 
   claim if clusters >= 1 and limit >= max(1, data.size()) and first_outside(named, data) is none {
@@ -87,6 +88,8 @@ pub fn Plan.new(
 
   is_named = naming.marks(named, data.size())
   positions = lottery.positions_of(is_named)
+  prove every at in named { is_named[at] and positions.has(at) }
+  prove every at in positions { is_named[at] and named.has(at) }
   if data.size() <= limit {
     return Plan { ..plan_by_chance(data, clusters, limit, edit rng), named: positions }
   }
@@ -99,20 +102,35 @@ pub fn Plan.new(
   other_positions = lottery.positions_of(is_named.map(mark => not mark))
   others = data.subset(other_positions, other_positions.map(at => data.weights[at]))
   rest = plan_by_chance(others, clusters, limit - positions.size, edit rng)
-  Plan {
-    data,
-    chances: rest.chances.with_named(is_named),
-    // A certain point meets no other in the lottery, so any group will do.
-    groups: naming.fill_in(rest.groups, is_named, 0),
-    group_count: rest.group_count,
-    named: positions,
-  }
+  chances = rest.chances.with_named(is_named)
+
+  // A certain point meets no other in the lottery, so any group will do for the named ones.
+  groups = naming.fill_in(rest.groups, is_named, 0)
+  prove 0 <= rest.groups[0] < rest.group_count
+  prove every group in groups { 0 <= group < rest.group_count }
+  prove every at in positions { chances.tickets[at] == chances.whole }
+  Plan { data, chances, groups, group_count: rest.group_count, named: positions }
 }
 
 // Returns the plan for points of which none is named.
 fn plan_by_chance(data: Points, clusters: Int, limit: Int, edit rng: random.Rng) -> Plan
     fails Problem {
   require clusters >= 1, limit >= 1
+  claim never panics except [importance.importances_are_wrong]
+  claim succeeds or (data.size() > limit and fails :overflow)
+  claim if succeeds {
+    identical(result.data, data)
+      and result.size() == min(limit, data.size())
+      and result.named.is_empty()
+  }
+
+  claim if data.size() <= limit {
+    succeeds and every held in result.chances.tickets { held == result.chances.whole }
+  }
+
+  claim if succeeds {
+    result.group_count <= clusters and 2 * result.group_count < max(3, limit)
+  }
 
   if data.size() <= limit {
     chances = Chances.certain(data.size())
@@ -165,9 +183,22 @@ pub fn Plan.draw(self, edit rng: random.Rng) -> StandIn fails Problem {
     result.points.size() == @size() and result.is_drawn_from(@data) and result.follows(self)
   }
 
+  claim if succeeds {
+    result.named == @named and every at in @named { result.has_named(at, @data.weights[at]) }
+  }
+
   positions = lottery.draw(@chances, @groups, @group_count, edit rng)
   weights = positions.map(at => @data.weights[at] / @chance(at))
   if weights.any(weight => not weight.is_finite()) { fail :overflow }
+  prove every weight in weights { weight > 0.0 }
+  prove every at in @named { @chance(at) == 1.0 and positions.has(at) }
+  prove every at in @named { identical(@chance(at), 1.0) }
+  prove every weight in @data.weights { identical(weight, weight / 1.0) }
+
+  prove every i, at in positions {
+    if @named.has(at) { identical(weights[i], @data.weights[at]) }
+  }
+
   StandIn {
     points: @data.subset(positions, weights),
     positions,
@@ -182,12 +213,9 @@ pub fn whole(plan: Plan) -> StandIn {
   claim every at in 0..plan.data.size() { result.positions[at] == at and result.positions.has(at) }
 
   size = plan.data.size()
-  StandIn {
-    points: plan.data,
-    positions: List.filled_by(size, at => at),
-    named: plan.named,
-    data_size: size,
-  }
+  positions = List.filled_by(size, at => at)
+  prove every at in plan.named { positions[at] == at and positions.has(at) }
+  StandIn { points: plan.data, positions, named: plan.named, data_size: size }
 }
 
 // Returns a stand-in for the parts' data, laid end to end, that has all of the parts' points.
@@ -199,14 +227,53 @@ pub fn join(parts: [StandIn]) -> StandIn fails Problem {
     result.points.size() == parts.sum(part => part.points.size())
   }
 
+  claim if succeeds {
+    result.has_all_named_in(parts) and result.named.size == parts.sum(part => part.named.size)
+  }
+
   first = parts.first() else fail :nothing_to_merge
   var points = Points(first.points.dimensions), data_size: Size = 0
   var positions = List<Int>(), named = List<Int>()
-  for part in parts {
+  for index, part in parts {
+    invariant data_size == chunk_start(parts, index) and positions.size == points.size()
+    invariant named.size == parts[..index].sum(part => part.named.size)
+    invariant are_ascending(positions) and every at in positions { 0 <= at < data_size }
+    invariant are_ascending(named) and every at in named { positions.has(at) }
+    invariant every earlier in 0..index {
+      every at in parts[earlier].named { named.has(chunk_start(parts, earlier) + at) }
+    }
+
+    invariant every earlier in 0..index {
+      every i, at in parts[earlier].positions {
+        any j, position in positions {
+          position == chunk_start(parts, earlier) + at
+            and identical(points.weights[j], parts[earlier].points.weights[i])
+        }
+      }
+    }
+
+    invariant every j, position in positions {
+      any earlier in 0..index {
+        parts[earlier].has_point(position - chunk_start(parts, earlier), points.point(j))
+      }
+    }
+
+    spec positions_before = positions
+    spec named_before = named
     points.extend(part.points)
     if part.data_size > Size.largest() - data_size { fail :too_much_data }
     for at in part.positions { positions.push(data_size + at) }
     for at in part.named { named.push(data_size + at) }
+    prove positions == positions_before + part.positions.map(at => data_size + at)
+    prove named == named_before + part.named.map(at => data_size + at)
+    prove every i, at in part.positions {
+      positions[positions_before.size + i] == data_size + at
+        and identical(points.weights[positions_before.size + i], part.points.weights[i])
+        and identical(points.point(positions_before.size + i), part.points.point(i))
+    }
+
+    prove every j, at in positions_before { positions[j] == at }
+    prove every at in part.named { named.has(data_size + at) and positions.has(data_size + at) }
     data_size += part.data_size
   }
 
@@ -215,16 +282,32 @@ pub fn join(parts: [StandIn]) -> StandIn fails Problem {
 
 // Returns where the named points are among the stand-in's own points.
 pub fn named_indexes(stand_in: StandIn) -> List<Int> {
-  stand_in.named.map(position => stand_in.positions.partition_point(at => at < position))
+  claim result.size == stand_in.named.size and are_ascending(result)
+  claim count_different(result) == result.size
+  claim every n, i in result {
+    0 <= i < stand_in.positions.size and stand_in.positions[i] == stand_in.named[n]
+  }
+
+  indexes = stand_in.named.map(position => stand_in.positions.partition_point(at => at < position))
+  proof ascending_are_different(indexes)
+  indexes
 }
 
-// Given a stand-in for `larger`'s points, returns it as one for `larger`'s data.
+// Given a stand-in for `larger`'s points that has kept the named ones, returns it as one for
+// `larger`'s data.
 pub fn trace_back(take smaller: StandIn, larger: StandIn) -> StandIn {
   require smaller.data_size == larger.points.size()
+  proved require every j, at in larger.positions {
+    if larger.named.has(at) { smaller.positions.has(j) }
+  }
 
   positions = smaller.positions.map(at => larger.positions[at])
-  named = smaller.named.map(at => larger.positions[at])
-  StandIn { points: take smaller.points, positions, named, data_size: larger.data_size }
+  StandIn {
+    points: take smaller.points,
+    positions,
+    named: larger.named,
+    data_size: larger.data_size,
+  }
 }
 
 // Fails unless the data has each of the stand-in's points at the position that it gives.
@@ -346,6 +429,23 @@ spec fn StandIn.has_point(self, position: Int, point: [F64]) -> Bool {
   any i, at in @positions { at == position and identical(@points.point(i), point) }
 }
 
+// Whether the point at this position is named, and is kept with this weight.
+pub spec fn StandIn.has_named(self, position: Int, weight: F64) -> Bool {
+  @named.has(position)
+    and any i, at in @positions { at == position and identical(@points.weights[i], weight) }
+}
+
+// Whether each of the parts' named points is named here too, with the weight that it had there.
+pub spec fn StandIn.has_all_named_in(self, parts: [StandIn]) -> Bool {
+  every index, part in parts {
+    every i, at in part.positions {
+      if part.named.has(at) {
+        @has_named(chunk_start(parts, index) + at, part.points.weights[i])
+      }
+    }
+  }
+}
+
 // Whether the parts were drawn from the chunks that this data is made of, in order.
 pub spec fn are_drawn_from_chunks(parts: [StandIn], data: Points) -> Bool {
   data.size() == chunk_start(parts, parts.size) and every index, part in parts {
@@ -360,6 +460,13 @@ spec fn are_ascending(positions: [Int]) -> Bool {
   every later in 0..positions.size {
     every earlier in 0..later { positions[earlier] < positions[later] }
   }
+}
+
+proof fn ascending_are_different(positions: [Int]) {
+  require are_ascending(positions)
+  claim count_different(positions) == positions.size
+
+  if positions.size > 0 { ascending_are_different(positions[..positions.size - 1]) }
 }
 
 // Whether the stand-in kept a point from this position, and the data has another one there.
