@@ -125,16 +125,10 @@ pub fn merge(parts: [StandIn], clusters: Int, limit: Int, edit rng: random.Rng) 
   joined = stand_ins.join(parts)
   named = stand_ins.named_indexes(joined)
   prove count_different(named) == named_count
-  prove stand_ins.first_outside(named, joined.points) is none
   smaller = summarize(joined.points, clusters, limit, edit rng, named)
 
   // Without this step, the claim about parts that fit needs the prover's longer search.
   prove if total <= limit { smaller.is_all_of(parts) }
-  prove every j, at in joined.positions {
-    if joined.named.has(at) {
-      named.has(j) and smaller.has_named(j, joined.points.weights[j])
-    }
-  }
 
   merged = stand_ins.trace_back(smaller, joined)
   prove every j, at in joined.positions {

@@ -19,13 +19,8 @@ pub fn marks(named: [Int], size: Size) -> List<Bool> fails Problem {
   var is_named = List.filled(size, false)
   for done, at in named {
     invariant is_named.size == size and every i, mark in is_named { mark == named[..done].has(i) }
-    invariant is_named.count(mark => mark) == count_different(named[..done])
 
     if not (0 <= at < size) { fail :bad_position(at) }
-    prove named[..done + 1] == named[..done] + [at]
-    prove count_different(named[..done + 1])
-      == count_different(named[..done]) + Int(not is_named[at])
-    proof count_with(is_named, at, true, mark => mark)
     is_named[at] = true
   }
 

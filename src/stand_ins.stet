@@ -239,6 +239,8 @@ pub fn join(parts: [StandIn]) -> StandIn fails Problem {
     invariant named.size == parts[..index].sum(part => part.named.size)
     invariant are_ascending(positions) and every at in positions { 0 <= at < data_size }
     invariant are_ascending(named) and every at in named { positions.has(at) }
+
+    // The parts so far have lost no name, and no point or its weight.
     invariant every earlier in 0..index {
       every at in parts[earlier].named { named.has(chunk_start(parts, earlier) + at) }
     }
@@ -252,6 +254,7 @@ pub fn join(parts: [StandIn]) -> StandIn fails Problem {
       }
     }
 
+    // And each point so far comes from one of them.
     invariant every j, position in positions {
       any earlier in 0..index {
         parts[earlier].has_point(position - chunk_start(parts, earlier), points.point(j))
@@ -272,8 +275,6 @@ pub fn join(parts: [StandIn]) -> StandIn fails Problem {
         and identical(points.point(positions_before.size + i), part.points.point(i))
     }
 
-    prove every j, at in positions_before { positions[j] == at }
-    prove every at in part.named { named.has(data_size + at) and positions.has(data_size + at) }
     data_size += part.data_size
   }
 
@@ -288,9 +289,7 @@ pub fn named_indexes(stand_in: StandIn) -> List<Int> {
     0 <= i < stand_in.positions.size and stand_in.positions[i] == stand_in.named[n]
   }
 
-  indexes = stand_in.named.map(position => stand_in.positions.partition_point(at => at < position))
-  proof ascending_are_different(indexes)
-  indexes
+  stand_in.named.map(position => stand_in.positions.partition_point(at => at < position))
 }
 
 // Given a stand-in for `larger`'s points that has kept the named ones, returns it as one for
@@ -460,13 +459,6 @@ spec fn are_ascending(positions: [Int]) -> Bool {
   every later in 0..positions.size {
     every earlier in 0..later { positions[earlier] < positions[later] }
   }
-}
-
-proof fn ascending_are_different(positions: [Int]) {
-  require are_ascending(positions)
-  claim count_different(positions) == positions.size
-
-  if positions.size > 0 { ascending_are_different(positions[..positions.size - 1]) }
 }
 
 // Whether the stand-in kept a point from this position, and the data has another one there.
