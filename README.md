@@ -36,18 +36,35 @@ fn main() {
 | Call | What it does |
 |-|-|
 | `Points(dimensions, coordinates)` | Makes points that weigh 1 from a flat list. Leave the list out to start empty. `Points.weighted` also takes weights, and `add(point, weight)` adds one point. Read them with `size()`, `point(at)`, `coordinates` and `weights`. |
-| `summarize(data, clusters, limit, edit rng)` | Returns a `StandIn`, which has weighted `points`, their `positions` in the data, and the `data_size`. |
+| `summarize(data, clusters, limit, edit rng, named = [])` | Returns a `StandIn`, which has weighted `points`, their `positions` in the data, the `named` positions, and the `data_size`. See "Naming rows". |
 | `merge(stand_ins, clusters, limit, edit rng)` | Merges the stand-ins of separate chunks. Its positions count through the chunks, in the order given. Each merge that drops points adds some error, so merge many at once if you can. |
 | `compare(stand_in, data, centers)` | Returns a `Comparison`, with `full_cost`, `stand_in_cost` and `relative_error()`. The data has to be the stand-in's own (see below). For data in chunks, add up each one's `cost` and build the `Comparison` yourself. |
 | `cost(points, centers)` | Adds up each point's weight times its squared distance to the nearest center. |
 | `find(points, clusters, edit rng, tries = 10)` | Returns a `Found`, with `centers` and their `cost`. See "Centers and labels" for this and the next two. |
 | `improve(points, centers, rounds)` | Returns an `Improved`, with `centers`, their `cost`, and how many `rounds` it kept. |
 | `label(points, centers)` | Returns a `Labeling`, with each point's center in `labels`, and each center's totals in `counts`, `weights` and `costs`. |
-| `Plan(data, clusters, limit, edit rng)` | The first half of `summarize`. `chance(at)` is a point's chance of being kept, and `draw(edit rng)` draws a stand-in. |
+| `Plan(data, clusters, limit, edit rng, named = [])` | The first half of `summarize`. `chance(at)` is a point's chance of being kept, and `draw(edit rng)` draws a stand-in. |
 
-A call fails with a `Problem` for a coordinate that isn't finite, a weight that isn't positive and finite, sizes that don't match, a cluster count or a limit below 1, no centers, fewer than 1 try (`:no_tries`), no points to find centers in (`:no_points`), a negative number of rounds (`:negative_rounds`), data that isn't the stand-in's own, a `Comparison` with a cost that's negative or isn't finite, nothing to merge, a merge that would stand for more than 2^56 points, a squared distance, a cost or a total weight that overflows an F64, or, in a call that returns a cost, a cost or a squared distance that underflows one.
+A call fails with a `Problem` for a coordinate that isn't finite, a weight that isn't positive and finite, sizes that don't match, a cluster count or a limit below 1, a named position that's outside the data (`:bad_position`), named points that fill the limit (`:too_many_named`), no centers, fewer than 1 try (`:no_tries`), no points to find centers in (`:no_points`), a negative number of rounds (`:negative_rounds`), data that isn't the stand-in's own, a `Comparison` with a cost that's negative or isn't finite, nothing to merge, a merge that would stand for more than 2^56 points, a squared distance, a cost or a total weight that overflows an F64, or, in a call that returns a cost, a cost or a squared distance that underflows one.
 
 A stand-in lives in one process. It can't be saved and rebuilt, so the chunks of a merge have to be summarized in the process that merges them.
+
+## Naming rows
+To be sure that some rows are in the stand-in, give `summarize` or `Plan` their positions, counted from 0.
+
+```stet
+stand_in = coreset.summarize(data, clusters: 2, limit: 1000, edit rng, named: [512, 3, 70_000])
+smaller = coreset.merge([stand_in], clusters: 2, limit: 100, edit rng)
+Console.print("still named: {smaller.named}")  // [3, 512, 70000]
+```
+
+- **Each named point is kept, with its own weight.** A plan gives its chance as one. The list's order makes no difference, a position that's given twice counts once, and an empty list is the same as none.
+- **It stays named through every merge,** even if its chunk was returned whole. A stand-in's `named` lists those positions in ascending order. After a merge they count through the chunks, as its `positions` do.
+- **Named points count towards the limit.** The others are drawn as if they were all of the data, in the places that are left. So wherever the limit sets the error or a distant group's chances below, take the named points off it first, and raise it if you name many.
+- **They have to leave at least one place,** unless all the points fit, since otherwise nothing would make up for the others' cost. If they don't, the call fails with `:too_many_named`, which carries their number. A merge counts the named points of all its parts.
+- **A position that's negative or past the last point** fails with `:bad_position`, which carries the first such one in your list, even if the data fits. A cluster count or a limit below 1 is reported first.
+
+A call that names points needs memory for a copy of the others while it runs. That adds up to about half a second for 5 million points in 8 dimensions (test/large.stet).
 
 ## Centers and labels
 These three calls work on any points, and respect their weights.
@@ -72,6 +89,7 @@ On four cores, for 5 million points in 8 dimensions and 50 centers, `cost` takes
 `cost` still measures any points.
 
 ## How it works
+It sets any named points aside, and takes these steps on the rest.
 1. It spreads rough centers by distance-weighted drawing (k-means++).
 2. It bounds each point's share of any cost, from its distance to its center and the weight of its group. src/importance.stet has the formula.
 3. It makes the chances proportional to those bounds, capped at one, and adding up to the limit.
@@ -89,7 +107,7 @@ The time grows with points × clusters × dimensions. On four cores, 5 million p
 ## Small distant groups
 A group can be lost, if it's light or near and the limit is small. This is what you can count on, for any group of points (NOTES.md has one exception, for data that spans about 100 orders of magnitude):
 - **A group whose chances add up to m is lost in at most e^-m of the draws,** which is under 1% for m = 5. More exactly, the risk is at most the product of `1 - chance(at)` over its points, so it's never lost if one of them has a chance of one. To check a group that you know of, make a `Plan`, read its chances, and draw from that plan.
-- **Weight and distance earn those chances.** Say that the group weighs w in all, and is at least D from every other point. Unless one of its points has a chance of one, m is at least the smaller of `limit × w × D² / (6 × C)` and `limit / (2 × clusters)`. C is the data's cost for the rough centers. That's random, but on average it's at most twice the cost of one center at the data's mean.
+- **Weight and distance earn those chances.** Say that the group weighs w in all, and is at least D from every other point. Unless one of its points has a chance of one, m is at least the smaller of `limit × w × D² / (6 × C)` and `limit / (2 × clusters)`. C is the data's cost for the rough centers. That's random, but on average it's at most twice the cost of one center at the data's mean. If you name points, `limit` here is the places that they leave, and C is the cost of the points that aren't named.
 
 So for the same promise, a group that's half as far away needs four times the limit. Take 50,000 points with a spread of 1, two groups of 5, and 3 clusters. These are the draws that lose at least one of the groups (test/distant_groups.stet):
 
@@ -99,7 +117,7 @@ So for the same promise, a group that's half as far away needs four times the li
 | 100 | 5% | none of 1,000 | none of 1,000 |
 | 700 | none of 1,000 | none of 1,000 | none of 1,000 |
 
-A merge that drops points is another draw, from the points that went in, so it adds a risk of its own. It works out its own chances, and the limit comes first, so **a point that was certain in its chunk may be dropped by a merge.**
+A merge that drops points is another draw, from the points that went in, so it adds a risk of its own. It works out its own chances, and the limit comes first, so **a point that was certain in its chunk may be dropped by a merge,** unless you named it.
 
 ## What's proved
 These hold for every input and seed, as long as memory doesn't run out.
@@ -109,8 +127,10 @@ These hold for every input and seed, as long as memory doesn't run out.
 - Every point of a merge is a different point of the stand-ins that went in, and its position is the one it had there plus the sizes of the chunks before. So if those stand-ins were drawn from your chunks, each position finds that point in the chunks laid end to end, after any number of merges.
 - A stand-in has exactly as many points as the limit, or as went in if that's fewer. So does a merge.
 - Data that fits is returned whole with its weights unchanged, and so are stand-ins that fit together.
-- `summarize`, `merge` and a plan's draw keep every point whose chance is one, and give each point that they keep its weight divided by its chance. For `summarize`, the chances are those of a `Plan` made with the same arguments and the generator in the same state. For `merge`, that `Plan` is of all the points that went in, with the weights they had.
-- With valid arguments, `summarize` and `merge` can only fail by reporting an overflow, and never when the points fit. With any others they fail.
+- `summarize`, `merge` and a plan's draw keep every point whose chance is one, and give each point that they keep its weight divided by its chance. For `summarize`, the chances are those of a `Plan` made with the same arguments and the generator in the same state. For `merge`, that `Plan` is of all the points that went in, with the weights they had and the same ones named.
+- `summarize` and a plan's draw keep every named point with its own weight, and a plan gives it a chance of one. The stand-in's `named` has just those positions. A merge keeps each named point of its parts with the weight that it had, and names just those, so that holds after any number of merges.
+- `summarize` and `Plan` refuse a cluster count below 1, then a limit below 1, and then the first named position that's outside the data. With valid arguments, they and `merge` fail with `:too_many_named` exactly when the points don't fit and the named ones fill the limit.
+- Otherwise, with valid arguments, `summarize` and `merge` can only fail by reporting an overflow, and never when the points fit. With any others they fail.
 - `cost` and `compare` refuse centers that are missing, aren't finite or have the wrong dimensions, and `compare` refuses data of the wrong size or dimensions. If none of that applies, `compare` refuses data that has a different point where the stand-in kept one, and names the lowest such position. Otherwise they can only fail by reporting an overflow or an underflow. A comparison's two numbers are what `cost` gives for the data and for the stand-in.
 - A stand-in's own data is never refused for its size or for a wrong point, after any number of merges.
 - `relative_error` refuses exactly the costs that are negative or aren't finite, and its answer is never negative or NaN.
@@ -127,6 +147,6 @@ For stand-ins, the proofs stop at the chances: they don't say that those are goo
 ## What's only tested or checked
 - **Checked on every call:** no weight, cost or center that's returned is infinite or NaN, and a cost is only 0 if every point is on a center. The points' importances (the bounds of step 2) are each under 2, and add up to at most 4. If they didn't, `summarize`, `merge` and `Plan` would panic. That they add up to 1, or to a half when there's no cost to share, is tested on floats from the smallest to the largest.
 - **Tested against plain versions:** costs and errors, each center's weight and cost, the rounds of `improve`, the rough centers, the bound on each point's share, and the chances that follow from it.
-- **Tested over many draws:** points are kept as often as their chances say, the cost is right on average, no set of points is lost more often than its chances allow, the tables of errors and of lost groups above, and how good the found centers are.
-- **Tested on generated inputs:** a group's chances add up to what its weight and distance promise, `summarize` gives the very points that its plan's draw would, `find` gives as many centers as it should and the cheapest of its tries, small units change no chance and give no wrong cost, an overflow is only reported for huge numbers, and an underflow for tiny ones.
-- **Tested on one seed:** `find` gives the same answer on one core as on several.
+- **Tested over many draws:** points are kept as often as their chances say, the cost is right on average with named points and without, no set of points is lost more often than its chances allow, the tables of errors and of lost groups above, and how good the found centers are.
+- **Tested on generated inputs:** a group's chances add up to what its weight and distance promise, `summarize` gives the very points that its plan's draw would, the points that aren't named are drawn as they would be by themselves, the order of the names and their repeats change nothing, `find` gives as many centers as it should and the cheapest of its tries, small units change no chance and give no wrong cost, an overflow is only reported for huge numbers, and an underflow for tiny ones.
+- **Tested on one seed:** `find` gives the same answer on one core as on several, and naming nothing gives the stand-ins that it did before points could be named.
