@@ -120,29 +120,40 @@ So for the same promise, a group that's half as far away needs four times the li
 A merge that drops points is another draw, from the points that went in, so it adds a risk of its own. It works out its own chances, and the limit comes first, so **a point that was certain in its chunk may be dropped by a merge,** unless you named it.
 
 ## What's proved
-These hold for every input and seed, as long as memory doesn't run out.
-- No call panics, apart from `point(at)` and `chance(at)` with a position that's out of range, and the one check on importances that's listed below.
-- `Points` accepts exactly the finite coordinates and positive, finite weights whose sizes match, and stores them unchanged.
-- Every point of a stand-in is the data's point at the position given, no position appears twice, and every weight is positive.
-- Every point of a merge is a different point of the stand-ins that went in, and its position is the one it had there plus the sizes of the chunks before. So if those stand-ins were drawn from your chunks, each position finds that point in the chunks laid end to end, after any number of merges.
-- A stand-in has exactly as many points as the limit, or as went in if that's fewer. So does a merge.
-- Data that fits is returned whole with its weights unchanged, and so are stand-ins that fit together.
-- `summarize`, `merge` and a plan's draw keep every point whose chance is one, and give each point that they keep its weight divided by its chance. For `summarize`, the chances are those of a `Plan` made with the same arguments and the generator in the same state. For `merge`, that `Plan` is of all the points that went in, with the weights they had and the same ones named.
-- `summarize` and a plan's draw keep every named point with its own weight, and a plan gives it a chance of one. The stand-in's `named` has just those positions. A merge keeps each named point of its parts with the weight that it had, and names just those, so that holds after any number of merges.
-- `summarize` and `Plan` refuse a cluster count below 1, then a limit below 1, and then the first named position that's outside the data. With valid arguments, they and `merge` fail with `:too_many_named` exactly when the points don't fit and the named ones fill the limit.
-- Otherwise, with valid arguments, `summarize` and `merge` can only fail by reporting an overflow, and never when the points fit. With any others they fail.
-- `cost` and `compare` refuse centers that are missing, aren't finite or have the wrong dimensions, and `compare` refuses data of the wrong size or dimensions. If none of that applies, `compare` refuses data that has a different point where the stand-in kept one, and names the lowest such position. Otherwise they can only fail by reporting an overflow or an underflow. A comparison's two numbers are what `cost` gives for the data and for the stand-in.
-- A stand-in's own data is never refused for its size or for a wrong point, after any number of merges.
-- `relative_error` refuses exactly the costs that are negative or aren't finite, and its answer is never negative or NaN.
-- Every point gets a label. No center is nearer to it than that one, and none with a lower index is as near, by the very squared distances that `cost` adds up. Each center's count is the number of points with its label.
-- `improve` returns as many centers as it was given, and they never cost more. If it kept a round they cost less, and if it didn't they're unchanged. It keeps no more rounds than you allow.
-- The cost that comes with found or improved centers is exactly what `cost` gives for them on the same points.
+These rules hold for every input and seed, as long as memory doesn't run out. They say what's true of an answer when you get one, and which refusals are possible. **They don't promise you an answer.** That a call comes to an end, that it only reports an overflow for huge numbers, and that it only reports an underflow for tiny ones, are only tested.
+
+**Stand-ins and merges**
+- Every point of a stand-in is the data's point at the position given. No position appears twice, and every weight is positive.
+- That's still so after any number of merges, where the data is the chunks laid end to end in the order that you merged them. A merge only has points that its parts had.
+- A stand-in or a merge has exactly as many points as the limit, or as went in if that's fewer.
+- Data that fits is returned whole with its weights unchanged, and so are stand-ins that fit together. That's never refused as an overflow.
+- Every point whose chance is one is kept, and each kept point weighs its own weight divided by its chance. The chances are those of a `Plan` with the same arguments and the generator in the same state. A merge has new chances, from a `Plan` of its parts' points, with their weights and names.
+- Every named point is kept with its own weight and stays named, after any number of merges. A plan gives it a chance of one. No other point becomes named.
+
+The proofs don't say that the chances are good ones, or that the draw is fair. So all that's said about accuracy and distant groups is only tested.
+
+**Centers, labels and costs**
+- Each point's label is its nearest center, and the lowest index wins a tie. That goes by the squared distances that `cost` adds up, so two that round to the same float are a tie.
+- Each center's count is the number of points with its label.
+- `improve` returns as many centers as it was given, and keeps no more rounds than you allow. If it kept a round they cost less, and if it didn't they're unchanged.
 - `find` returns from 1 to `clusters` centers, in ascending order, and each is the label of at least one point.
-- `label` and `improve` refuse whatever `cost` refuses, for the same reason. `improve` refuses a negative number of rounds, and `find` a cluster count below 1, fewer than 1 try and no points. Otherwise they can only fail by reporting an overflow or an underflow, and improving for 0 rounds can't fail.
+- The cost that comes with found or improved centers is exactly what `cost` gives for them on the same points. A comparison's two costs are what it gives for the data and for the stand-in.
+- A relative error is never negative or NaN.
 
-The proofs don't say where a round moves a center, that found centers are good ones, or that there are as many as you asked for. Those are only tested, as are each center's weight and cost.
+The proofs don't say where a round moves a center, that found centers are good ones, or that there are as many as you asked for. Those are only tested, as are each center's weight and cost, the last step of adding up a cost, and the formula for the relative error.
 
-For stand-ins, the proofs stop at the chances: they don't say that those are good ones, or that the draw is fair. So all that's said about accuracy and distant groups is only tested, as is that every call comes to an end.
+**Refusals**
+- `Points` accepts exactly the finite coordinates and positive, finite weights whose sizes match, and stores them unchanged.
+- `summarize` and `Plan` refuse a cluster count below 1, then a limit below 1, and then the first named position that's outside the data.
+- `merge` refuses a cluster count or a limit below 1, no parts, parts with different dimensions, and parts that stand for more than 2^56 points in all.
+- After those checks, all three fail with `:too_many_named` exactly when the points don't fit and the named ones fill the limit.
+- `cost` and `compare` refuse centers that are missing, aren't finite or have the wrong dimensions. `label` and `improve` refuse whatever `cost` refuses, for the same reason.
+- `compare` also refuses data of the wrong size or dimensions. After those checks, it refuses data that has a different point where the stand-in kept one, and names the lowest such position. A stand-in's own data is never refused as the wrong data, after any number of merges.
+- `improve` refuses a negative number of rounds. With 0 rounds, it accepts whatever `cost` does.
+- `find` refuses a cluster count below 1, fewer than 1 try, and no points.
+- `relative_error` refuses exactly the costs that are negative or aren't finite.
+- The only other refusals are an overflow and, in a call that returns a cost, an underflow. `label` can report either for centers that `cost` accepts, even ones from `find` or `improve` (see NOTES.md).
+- No call panics, apart from `point(at)` and `chance(at)` with a position that's out of range, and the one check on importances that's listed below.
 
 ## What's only tested or checked
 - **Checked on every call:** no weight, cost or center that's returned is infinite or NaN, and a cost is only 0 if every point is on a center. The points' importances (the bounds of step 2) are each under 2, and add up to at most 4. If they didn't, `summarize`, `merge` and `Plan` would panic. That they add up to 1, or to a half when there's no cost to share, is tested on floats from the smallest to the largest.
