@@ -1,0 +1,53 @@
+#!/bin/sh
+# Proves, releases and runs programs that use the package, each in a new project as a user's would
+# be. They are README.md's first example, and the programs in test/callers, whose `// Prints:` lines
+# say what they have to print.
+#
+# A user's release proves some of the package's claims again, and that can fail where this project's
+# own proofs pass.
+set -eu
+
+package=$PWD
+work=$(mktemp -d)
+trap 'rm -rf "$work"' EXIT
+
+fail() {
+  echo "$name: $1" >&2
+  exit 1
+}
+
+# Runs stet with its report in a log, which is only shown if it fails.
+quietly() {
+  stet "$@" 2>"$work/log" >"$work/output" || {
+    cat "$work/output" "$work/log" >&2
+    fail "stet $1 failed"
+  }
+}
+
+# Releases the program on standard input, and leaves what it prints in $printed.
+release() {
+  name=$1
+  cat >"$work/main.stet"
+  quietly new "$work/$name" tool empty
+  cd "$work/$name"
+  quietly add "$package" acme/coreset
+  sed 's|^import coreset|import acme/coreset|' "$work/main.stet" >src/main.stet
+  quietly prove
+  quietly release
+  printed=$(out/main) || fail "the released program failed"
+  quietly run
+  [ "$printed" = "$(cat "$work/output")" ] || fail "it prints something else when it's released"
+  echo "$name: released"
+}
+
+awk '/^```/ { if (++fences == 2) exit; next } fences == 1' README.md >"$work/example.stet"
+release example <"$work/example.stet"
+for line in 'kept 1000 points' 'kept the remote one: true' 'cost: .*, counts: \[100000, 1\]' \
+  "the remote one's label: 1"; do
+  echo "$printed" | grep -qx "$line" || fail "it didn't print \"$line\""
+done
+
+for caller in "$package"/test/callers/*.stet; do
+  release "$(basename "$caller" .stet)" <"$caller"
+  [ "$printed" = "$(sed -n 's|^ *// Prints: ||p' "$caller")" ] || fail "it printed \"$printed\""
+done
