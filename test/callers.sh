@@ -40,6 +40,13 @@ release() {
   echo "$name: released"
 }
 
+# What a release has to prove depends on what it calls, so each call is tried alone and together.
+for name in $(sed -n 's/^pub fn \([a-z_]*\)(.*/\1/p' coreset.stet); do
+  for caller in "test/callers/$name.stet" test/callers/every_call.stet; do
+    grep -qs "coreset\.$name(" "$caller" || fail "$caller has to call it"
+  done
+done
+
 awk '/^```/ { if (++fences == 2) exit; next } fences == 1' README.md >"$work/example.stet"
 release example <"$work/example.stet"
 for line in 'kept 1000 points' 'kept the remote one: true' 'cost: .*, counts: \[100000, 1\]' \
