@@ -120,7 +120,10 @@ fn in_batches(centers: [List<F64>], dimensions: Int) -> List<Row> {
 
     batch_rows = List.filled_by(dimensions, axis => {
       var row = [0.0; lanes]
-      for lane in 0..lanes { row[lane] = in_lane(centers, batch, lane)[axis] }
+      for lane in 0..lanes {
+        row[lane] = centers[min(batch * lanes + lane, centers.size - 1)][axis]
+      }
+
       row
     })
 
@@ -128,12 +131,6 @@ fn in_batches(centers: [List<F64>], dimensions: Int) -> List<Row> {
   }
 
   rows
-}
-
-fn in_lane(centers: [List<F64>], batch: Int, lane: Int) -> [F64] {
-  require 0 <= batch < centers.size.ceil_div(lanes), 0 <= lane < lanes
-
-  centers[min(batch * lanes + lane, centers.size - 1)]
 }
 
 // The centers are only for the claims. The code reads them from the rows.
@@ -200,11 +197,15 @@ simd fn range_cost(
 }
 
 // Whether the rows are those of the first `count` batches of centers.
+//
+// Its lists mustn't be given to ordinary code, such as `chunk`, which limits their size. This
+// project's proofs would still pass, but a user's release wouldn't (test/callers.sh).
 spec fn are_batches(rows: [Row], centers: [List<F64>], dimensions: Int, count: Int) -> Bool {
   require dimensions >= 1, 0 <= count <= centers.size.ceil_div(lanes)
 
-  rows.size == count * dimensions
-    and every batch in 0..count { is_batch(rows.chunk(batch, dimensions), centers, batch) }
+  rows.size == count * dimensions and every batch in 0..count {
+    is_batch(rows[batch * dimensions..(batch + 1) * dimensions], centers, batch)
+  }
 }
 
 spec fn is_batch(rows: [Row], centers: [List<F64>], batch: Int) -> Bool {
@@ -214,6 +215,13 @@ spec fn is_batch(rows: [Row], centers: [List<F64>], batch: Int) -> Bool {
     center = in_lane(centers, batch, lane)
     center.size == rows.size and every axis, row in rows { identical(row[lane], center[axis]) }
   }
+}
+
+// The center that a lane holds.
+spec fn in_lane(centers: [List<F64>], batch: Int, lane: Int) -> [F64] {
+  require 0 <= batch < centers.size.ceil_div(lanes), 0 <= lane < lanes
+
+  centers[min(batch * lanes + lane, centers.size - 1)]
 }
 
 pub spec fn are_centers_for(centers: [List<F64>], points: Points) -> Bool {
