@@ -1,6 +1,6 @@
 #!/bin/sh
 # Proves, releases and runs programs that use the package, each in a new project as a user's would
-# be. They are README.md's first example, and the programs in test/callers, whose `// Prints:` lines
+# be. They are README.md's first example, and the programs in callers/, whose `// Prints:` lines
 # say what they have to print.
 #
 # A user's release proves some of the package's claims again, and that can fail where this project's
@@ -42,7 +42,7 @@ release() {
 
 # What a release has to prove depends on what it calls, so each call is tried alone and together.
 for name in $(sed -n 's/^pub fn \([a-z_]*\)(.*/\1/p' coreset.stet); do
-  for caller in "test/callers/$name.stet" test/callers/every_call.stet; do
+  for caller in "callers/$name.stet" callers/every_call.stet; do
     grep -qs "coreset\.$name(" "$caller" || fail "$caller has to call it"
   done
 done
@@ -54,7 +54,7 @@ for line in 'kept 1000 points' 'kept the remote one: true' 'cost: .*, counts: \[
   echo "$printed" | grep -qx "$line" || fail "it didn't print \"$line\""
 done
 
-for caller in "$package"/test/callers/*.stet; do
+for caller in "$package"/callers/*.stet; do
   release "$(basename "$caller" .stet)" <"$caller"
   [ "$printed" = "$(sed -n 's|^ *// Prints: ||p' "$caller")" ] || fail "it printed \"$printed\""
 done
