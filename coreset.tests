@@ -106,6 +106,27 @@ test "a seed gives the stand-ins that it always has" {
   expect rng.next() == 14169508651843390294
 }
 
+// These answers were recorded before one cluster got a second rough center.
+test "for two clusters or more, a seed gives the stand-ins that it always has" {
+  var rng = random.new(2), positions = 0, weights = 0.0
+  data = scattered(200, 2, edit rng)
+  for clusters in [2, 3, 10, Int.max_value()] {
+    for limit in [1, 2, 4, 5, 6, 7, 40] {
+      summary = summarize(data, clusters, limit, edit rng)
+      drawn = Plan(data, clusters, limit + 2, edit rng, named: [3, 150]).draw(edit rng)
+      merged = merge([summary, drawn], clusters, limit + 2, edit rng)
+      for stand_in in [summary, drawn, merged] {
+        for i, at in stand_in.positions {
+          positions += (i + 1) * at
+          weights += F64(at) * stand_in.points.weights[i]
+        }
+      }
+    }
+  }
+
+  expect (positions, weights, rng.next()) == (2097555, 5254343.371214365, 3029919299955537191)
+}
+
 test "a point whose chance is one comes through a summary and a merge with its own weight" (
   seed: u32,
 ) {
