@@ -8,6 +8,12 @@ test "the centers are the weighted means of the groups, in order" (seed: u32) {
   expect labels.label(points, found.centers).labels == [1, 0, 1, 0]
 }
 
+test "one cluster gives just one center, at the mean" (seed: u32) {
+  var rng = random.new(seed)
+  expect find(Points(1, [0.0, 1.0, 2.0, 3.0]), 1, 10, edit rng)
+    == Found { centers: [[1.5]], cost: 5.0 }
+}
+
 test "points in no more places than there are clusters give exactly those places" {
   var rng = random.new(1)
   points = Points(1, [7.0, 0.1, 0.0, 0.1, -0.0, 0.1])
