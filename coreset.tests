@@ -1,4 +1,4 @@
-import ./src/samples { add_blob, is_close, plain_cost, scattered }
+import ./src/samples { add_blob, is_close, plain_cost, random_places, scattered }
 
 // A crowd at the origin, and then two groups of five that are far from it.
 fn crowd_and_outposts(crowd_size: Int, edit rng: random.Rng) -> Points {
@@ -28,6 +28,49 @@ test "small distant groups are kept, which a uniform sample of this size would u
   var rng = random.new(each(0..10))
   data = crowd_and_outposts(5000, edit rng)
   expect has_both_outposts(summarize(data, each(1, 3), 30, edit rng))
+}
+
+// A crowd that's spread evenly through a box, and then a few rows that are very far from it.
+fn crowd_and_remote_rows(crowd_size: Size, edit rng: random.Rng) -> Points {
+  var data = Points(rng.between(1, 3))
+  weight = rng.normal().exp()
+  for place in random_places(crowd_size, data.dimensions, edit rng) { data.add(place, weight) }
+
+  remote = List.filled_by(data.dimensions, _ => 1e9 * (1.0 + rng.float()))
+  spread = F64(rng.below(2))
+  for _ in 0..rng.between(1, crowd_size / 10) {
+    data.add(remote.map(x => x + spread * rng.normal()), weight)
+  }
+
+  data
+}
+
+// The promise in README.md goes by the rough centers' cost, so it doesn't notice poor ones.
+test "with five places or more, very remote rows are favored and kept, for any cluster count" (
+  seed: u32,
+) {
+  var rng = random.new(seed)
+  crowd_size = rng.between(200, 300)
+  data = crowd_and_remote_rows(crowd_size, edit rng)
+  named = List.filled_by(rng.below(4), at => at)
+  limit = named.size + rng.between(5, 40)
+  clusters = each(1, 2, rng.between(3, 30))
+
+  whole = summarize(data, clusters, data.size(), edit rng, named)
+  plan = Plan(data, clusters, limit, edit rng, named)
+  for stand_in in [
+    summarize(data, clusters, limit, edit rng, named),
+    plan.draw(edit rng),
+    merge([whole], clusters, limit, edit rng),
+  ] {
+    expect stand_in.positions.any(at => at >= crowd_size)
+  }
+
+  // More clusters split the crowd, into groups that may be as small as the remote one.
+  if clusters > 2 { return }
+  for ordinary in named.size..crowd_size {
+    for remote in crowd_size..data.size() { expect plan.chance(remote) > plan.chance(ordinary) }
+  }
 }
 
 test "small distant groups are kept even if there are more clusters than the limit has room for" {
