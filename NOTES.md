@@ -18,10 +18,11 @@
 11. Improving never gives me centers that cost more than the ones I gave.
 12. The cost that comes with found or improved centers is exactly what I get by measuring them on the same points.
 13. Every point that I name is in the stand-in that I get, with its own weight, after any number of merges.
-14. If I name nothing, I get the same stand-in for the same seed as before points could be named.
+14. For 2 or more clusters, a seed gives the same stand-in as it always has. If I name nothing, that's the one from before points could be named.
+15. I can release a program that uses any of the package's calls.
 
 ## Other rules that a user would notice
-- The number of rough centers is the cluster count, but is kept under half of the places that named points leave (and at least 1), so that every rough group keeps a point. A cluster count above the limit or the number of points is accepted.
+- The number of rough centers is the cluster count, or 2 for 1 cluster. But it's kept under half of the places that named points leave, so that every rough group keeps a point, and so with fewer than 5 places there's just one. A cluster count above the limit or the number of points is accepted.
 - `summarize` and `Plan` report the cluster count, then the limit, then a named position that's out of range, then too many named points, and then an overflow.
 - Named points play no part in the others' chances, so however heavy or remote they are, they can't cause an overflow in a summary or a merge.
 - A stand-in's points are in their original order. Points in the same place aren't combined.

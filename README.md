@@ -90,7 +90,7 @@ On four cores, for 5 million points in 8 dimensions and 50 centers, `cost` takes
 
 ## How it works
 It sets any named points aside, and takes these steps on the rest.
-1. It spreads rough centers by distance-weighted drawing (k-means++).
+1. It spreads rough centers by distance-weighted drawing (k-means++): one for each cluster and at least two, if the limit has room.
 2. It bounds each point's share of any cost, from its distance to its center and the weight of its group. src/importance.stet has the formula.
 3. It makes the chances proportional to those bounds, capped at one, and adding up to the limit.
 4. It draws exactly that many different points (pivotal sampling), and divides each one's weight by its chance.
@@ -105,9 +105,11 @@ The error is random, and shrinks with about the square root of the limit. Allow 
 The time grows with points × clusters × dimensions. On four cores, 5 million points in 8 dimensions with 50 clusters take about 0.8 s to summarize (test/large.stet).
 
 ## Small distant groups
+**When you summarize or merge, count each distant group that you know of as a cluster,** even if you'll look for fewer centers. Rows with a code for a missing value, such as -9999, are such a group. A summary, a plan and a merge treat 1 cluster as 2.
+
 A group can be lost, if it's light or near and the limit is small. This is what you can count on, for any group of points (NOTES.md has one exception, for data that spans about 100 orders of magnitude):
 - **A group whose chances add up to m is lost in at most e^-m of the draws,** which is under 1% for m = 5. More exactly, the risk is at most the product of `1 - chance(at)` over its points, so it's never lost if one of them has a chance of one. To check a group that you know of, make a `Plan`, read its chances, and draw from that plan.
-- **Weight and distance earn those chances.** Say that the group weighs w in all, and is at least D from every other point. Unless one of its points has a chance of one, m is at least the smaller of `limit × w × D² / (6 × C)` and `limit / (2 × clusters)`. C is the data's cost for the rough centers. That's random, but on average it's at most twice the cost of one center at the data's mean. If you name points, `limit` here is the places that they leave, and C is the cost of the points that aren't named.
+- **Weight and distance earn those chances.** Say that the group weighs w in all, and is at least D from every other point. Unless one of its points has a chance of one, m is at least the smaller of `limit × w × D² / (6 × C)` and `limit / (2 × clusters)`, where 1 cluster counts as 2. C is the data's cost for the rough centers. That's random, but on average it's at most twice the cost of one center at the data's mean. If you name points, `limit` here is the places that they leave, and C is the cost of the points that aren't named.
 
 So for the same promise, a group that's half as far away needs four times the limit. Take 50,000 points with a spread of 1, two groups of 5, and 3 clusters. These are the draws that lose at least one of the groups (test/distant_groups.stet):
 
@@ -158,6 +160,7 @@ The proofs don't say where a round moves a center, that found centers are good o
 ## What's only tested or checked
 - **Checked on every call:** no weight, cost or center that's returned is infinite or NaN, and a cost is only 0 if every point is on a center. The points' importances (the bounds of step 2) are each under 2, and add up to at most 4. If they didn't, `summarize`, `merge` and `Plan` would panic. That they add up to 1, or to a half when there's no cost to share, is tested on floats from the smallest to the largest.
 - **Tested against plain versions:** costs and errors, each center's weight and cost, the rounds of `improve`, the rough centers, the bound on each point's share, and the chances that follow from it.
-- **Tested over many draws:** points are kept as often as their chances say, the cost is right on average with named points and without, no set of points is lost more often than its chances allow, the tables of errors and of lost groups above, and how good the found centers are.
-- **Tested on generated inputs:** a group's chances add up to what its weight and distance promise, `summarize` gives the very points that its plan's draw would, the points that aren't named are drawn as they would be by themselves, the order of the names and their repeats change nothing, `find` gives as many centers as it should and the cheapest of its tries, small units change no chance and give no wrong cost, an overflow is only reported for huge numbers, and an underflow for tiny ones.
-- **Tested on one seed:** `find` gives the same answer on one core as on several, and naming nothing gives the stand-ins that it did before points could be named.
+- **Tested over many draws:** points are kept as often as their chances say, the cost is right on average with named points and without, no set of points is lost more often than its chances allow, the tables of errors and of lost groups above, the error and the remote rows for 1 cluster (test/one_cluster.stet), and how good the found centers are.
+- **Tested on generated inputs:** a group's chances add up to what its weight and distance promise, very remote rows are kept if there are 5 places or more, 1 cluster gives the stand-ins that 2 do, `summarize` gives the very points that its plan's draw would, the points that aren't named are drawn as they would be by themselves, the order of the names and their repeats change nothing, `find` gives as many centers as it should and the cheapest of its tries, small units change no chance and give no wrong cost, an overflow is only reported for huge numbers, and an underflow for tiny ones.
+- **Tested on one seed:** `find` gives the same answer on one core as on several, and 2 or more clusters give the stand-ins that they always have, with names and without.
+- **Tested in new projects:** a program passes `stet prove` and `stet release` if it's the first example above, makes any one of the calls or all of them, or has claims of its own that rest on the package's (test/callers.sh).

@@ -127,6 +127,21 @@ test "a summary is one draw from a plan, and a seed repeats it" (seed: u32) {
     == Plan(data, 4, limit, edit same_rng).draw(edit same_rng)
 }
 
+test "one cluster gets the summary, the plan and the merge that two do" (seed: u32) {
+  var rng = random.new(seed)
+  data = scattered(rng.between(1, 40), 2, edit rng)
+  named = List.filled_by(rng.below(3), _ => rng.below(data.size()))
+  limit = 2 * named.size + rng.between(1, 20)
+  outcomes = [1, 2].map(clusters => {
+    var own_rng = copy rng
+    summary = summarize(data, clusters, limit, edit own_rng, named)
+    drawn = Plan(data, clusters, limit, edit own_rng, named).draw(edit own_rng)
+    (summary, drawn, merge([summary, drawn], clusters, limit, edit own_rng))
+  })
+
+  expect outcomes[0] == outcomes[1]
+}
+
 // These answers were recorded before points could be named.
 test "a seed gives the stand-ins that it always has" {
   var rng = random.new(1)

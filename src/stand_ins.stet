@@ -79,7 +79,7 @@ pub fn Plan.new(
   }
 
   claim if succeeds {
-    result.group_count <= clusters and 2 * result.group_count < max(3, limit)
+    result.group_count <= max(2, clusters) and 2 * result.group_count < max(3, limit)
   }
 
   if clusters < 1 { fail :no_clusters }
@@ -129,7 +129,7 @@ fn plan_by_chance(data: Points, clusters: Int, limit: Int, edit rng: random.Rng)
   }
 
   claim if succeeds {
-    result.group_count <= clusters and 2 * result.group_count < max(3, limit)
+    result.group_count <= max(2, clusters) and 2 * result.group_count < max(3, limit)
   }
 
   if data.size() <= limit {
@@ -137,9 +137,12 @@ fn plan_by_chance(data: Points, clusters: Int, limit: Int, edit rng: random.Rng)
     return Plan { data, chances, groups: List.filled(data.size(), 0), group_count: 1, named: [] }
   }
 
+  // One center alone may land among the remote points, which would then seem to matter least.
+  wanted = max(2, clusters)
+
   // Half of the places are shared equally among the groups. With too many groups for each to be
   // sure of one, a distant group would be as easy to lose as any other.
-  center_count = min(clusters, max(1, (limit - 1) / 2))
+  center_count = min(wanted, max(1, (limit - 1) / 2))
 
   // Only the costs' proportions matter, so any units will do in which they don't round to 0.
   magnified = data.magnified()

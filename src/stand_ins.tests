@@ -56,7 +56,7 @@ test "a group's chances add up to what its weight and its distance promise" (see
   clustering = rough.cluster(data, plan.group_count, edit same_rng)
   centers = clustering.centers.map(at => copy data.point(at))
   pull = weight * F64(group.size) * squared_gap / (6.0 * plain_cost(data, centers))
-  promised = F64(limit) * min(pull, 0.5 / F64(clusters))
+  promised = F64(limit) * min(pull, 0.5 / F64(max(2, clusters)))
 
   chances = group.map(at => plan.chance(at))
   expect chances.has(1.0) or math.sum(chances) >= promised * (1.0 - 1e-9)
