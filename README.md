@@ -47,6 +47,8 @@ fn main() {
 
 A call fails with a `Problem` for a coordinate that isn't finite, a weight that isn't positive and finite, sizes that don't match, a cluster count or a limit below 1, a named position that's outside the data (`:bad_position`), named points that fill the limit (`:too_many_named`), no centers, fewer than 1 try (`:no_tries`), no points to find centers in (`:no_points`), a negative number of rounds (`:negative_rounds`), data that isn't the stand-in's own, a `Comparison` with a cost that's negative or isn't finite, nothing to merge, a merge that would stand for more than 2^56 points, a squared distance, a cost or a total weight that overflows an F64, or, in a call that returns a cost, a cost or a squared distance that underflows one.
 
+**Pass one generator from call to call.** Starting a new one from the same seed for each call biases a chain of merges. For 1,000 chunks that were merged one by one, the cost came out 20% too high on average, while one generator gave no bias.
+
 A stand-in lives in one process. It can't be saved and rebuilt, so the chunks of a merge have to be summarized in the process that merges them.
 
 ## Naming rows
@@ -60,7 +62,8 @@ Console.print("still named: {smaller.named}")  // [3, 512, 70000]
 
 - **Each named point is kept, with its own weight.** A plan gives its chance as one. The list's order makes no difference, a position that's given twice counts once, and an empty list is the same as none.
 - **It stays named through every merge,** even if its chunk was returned whole. A stand-in's `named` lists those positions in ascending order. After a merge they count through the chunks, as its `positions` do.
-- **Named points count towards the limit.** The others are drawn as if they were all of the data, in the places that are left. So wherever the limit sets the error or a distant group's chances below, take the named points off it first, and raise it if you name many.
+- **Named points count towards the limit.** The others are drawn as if they were all of the data, in the places that are left. So wherever the limit sets the error or a distant group's chances below, take the named points off it first.
+- **Naming nearly as many rows as the limit gives a poor stand-in,** so raise the limit by the number that you name. The advice on how many points to allow, under "How it works", applies to the places that are left, and with fewer than 5 of those, remote rows aren't reliably favored. With a limit of 1,000, naming 990 raised a typical error from 2% to 20%, and naming 996 lost a very remote point in 57 of 200 draws.
 - **They have to leave at least one place,** unless all the points fit, since otherwise nothing would make up for the others' cost. If they don't, the call fails with `:too_many_named`, which carries their number. A merge counts the named points of all its parts.
 - **A position that's negative or past the last point** fails with `:bad_position`, which carries the first such one in your list, even if the data fits. A cluster count or a limit below 1 is reported first.
 
@@ -76,6 +79,7 @@ These three calls work on any points, and respect their weights.
 
 When you read the answers:
 - **The centers found needn't be the best possible.** More tries make a poor answer less likely. Take 16 groups of 5,000 points and two distant ones of 10, with a limit of 2,000. For at least 99 seeds of 100, the centers cost at most 5% more than the true ones, and each distant group gets its own (test/found_centers.stet).
+- **Huge rows can stop ordinary centers from improving.** A round is discarded if its gain is too small to show in the total cost, so keeping no rounds doesn't always mean that the centers are at their means. On the points 0, 100, 1e12 and 2e12, the centers 30, 60 and 1.5e12 come back unchanged. Give each huge row a center of its own, or improve on the other rows without them.
 - **The cost on the stand-in tends to flatter the centers that were fitted to it.** Measure them on the data, with `cost` or `compare`.
 - **Counts from a stand-in aren't the data's.** They count the points that were kept, and remote points are kept far more often. A center's weight is only an estimate. Label the data to count its rows.
 

@@ -107,6 +107,14 @@ test "a mean keeps its digits beside a remote center, a remote light point or a 
   expect improve(uneven, [[1.0], [10.0]], 1).centers == [[0.125], [11.0]]
 }
 
+test "a gain that's lost in huge rows' cost is discarded, unless they have centers of their own" {
+  points = Points(1, [0.0, 100.0, 1e12, 2e12])
+  shared: List<List<F64>> = [[30.0], [60.0], [1.5e12]]
+  expect improve(points, shared, 10) == Improved { centers: shared, cost: 5e23, rounds: 0 }
+  expect improve(points, [[30.0], [60.0], [1e12], [2e12]], 10)
+    == Improved { centers: [[0.0], [100.0], [1e12], [2e12]], cost: 0.0, rounds: 1 }
+}
+
 test "what the cost refuses is refused for the same reason, and then a negative number of rounds" {
   points = Points(1, [0.0, 1.0])
   rounds = each(-1, 0, 10)
