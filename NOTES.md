@@ -1,8 +1,7 @@
 # Notes
 
 ## Open questions about the spec
-- **What should happen when the named points fill the limit, and there are other points too?** The ticket doesn't say. It's refused with `:too_many_named`, by a summary, a plan and a merge alike. More named points than the limit can't meet both rule 2 and rule 13. Exactly as many would leave the others no chance, and so nothing to make up for their cost (rule 5). One free place is enough, and data that fits is never refused for this.
-- **Is it right that the promise to distant groups (rule 6) goes by the places that the named points leave?** Named points count towards the limit, as in the ticket's cases. So with 990 named and a limit of 1,000, the others get what a limit of 10 promises, since 10 places can't give more. The alternative is to refuse a list that takes more than some share of the limit, and the ticket gives no such share.
+None.
 
 ## Rules that must always hold
 1. Every point in my stand-in is one of my own points, and has a positive weight.
