@@ -9,7 +9,7 @@ fn shrink(data: Points, limit: Int, edit rng: random.Rng) -> StandIn {
   claim if succeeds { result.points.size() <= limit }
 
   whole = coreset.summarize(data, clusters: 2, limit: data.size(), edit rng, named: [0])
-  prove whole.named.has(0)
+  prove whole.named.has(0)  // This is here to lean on a claim of `summarize`.
   coreset.merge([whole], clusters: 2, limit, edit rng)
 }
 
@@ -19,7 +19,7 @@ fn fit(data: Points, edit rng: random.Rng) -> Found {
 
   found = coreset.find(data, clusters: 2, edit rng)
   improved = coreset.improve(data, found.centers, rounds: 3)
-  prove improved.cost <= found.cost
+  prove improved.cost <= found.cost  // This is here to lean on `find` and `improve` together.
   Found { centers: improved.centers, cost: improved.cost }
 }
 
