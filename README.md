@@ -165,6 +165,6 @@ The proofs don't say where a round moves a center, that found centers are good o
 - **Checked on every call:** no weight, cost or center that's returned is infinite or NaN, and a cost is only 0 if every point is on a center. The points' importances (the bounds of step 2) are each under 2, and add up to at most 4. If they didn't, `summarize`, `merge` and `Plan` would panic. That they add up to 1, or to a half when there's no cost to share, is tested on floats from the smallest to the largest.
 - **Tested against plain versions:** costs and errors, each center's weight and cost, the rounds of `improve`, the rough centers, the bound on each point's share, and the chances that follow from it.
 - **Tested over many draws:** points are kept as often as their chances say, the cost is right on average with named points and without, no set of points is lost more often than its chances allow, the tables of errors and of lost groups above, the error and the remote rows for 1 cluster (test/one_cluster.stet), and how good the found centers are.
-- **Tested on generated inputs:** a group's chances add up to what its weight and distance promise, very remote rows are kept if there are 5 places or more, 1 cluster gives the stand-ins that 2 do, `summarize` gives the very points that its plan's draw would, the points that aren't named are drawn as they would be by themselves, the order of the names and their repeats change nothing, `find` gives as many centers as it should and the cheapest of its tries, small units change no chance and give no wrong cost, an overflow is only reported for huge numbers, and an underflow for tiny ones.
+- **Tested on generated inputs:** a group's chances add up to what its weight and distance promise, a single very remote group keeps a row if there are 5 places or more, 1 cluster gives the stand-ins that 2 do, `summarize` gives the very points that its plan's draw would, the points that aren't named are drawn as they would be by themselves, the order of the names and their repeats change nothing, `find` gives as many centers as it should and the cheapest of its tries, small units change no chance and give no wrong cost, an overflow is only reported for huge numbers, and an underflow for tiny ones.
 - **Tested on one seed:** `find` gives the same answer on one core as on several, and 2 or more clusters give the stand-ins that they always have, with names and without.
 - **Tested in new projects:** a program passes `stet prove` and `stet release` if it's the first example above, makes any one of the calls or all of them, or has claims of its own that rest on the package's (test/callers.sh).
