@@ -748,3 +748,104 @@ test "the refusals of named points say what's wrong" {
   expect "{Problem.too_many_named(3)}"
     == "the named points need 3 of the size limit's places, and leave none for others"
 }
+
+test "a merge reports no parts, then their dimensions, then the cluster count, then the limit" {
+  var rng = random.new(19)
+  narrow = summarize(counting(3), 2, 5, edit rng)
+  wide = summarize(Points(2, [0.0, 1.0]), 2, 5, edit rng)
+  one_for_two = Mismatch { expected: 1, found: 2 }
+  expect merge([], 0, 0, edit rng) fails :nothing_to_merge
+  expect merge([narrow, wide], 0, 0, edit rng) fails :wrong_dimensions(one_for_two)
+  expect merge([narrow], 0, 0, edit rng) fails :no_clusters
+  expect merge([narrow], 2, 0, edit rng) fails :no_room
+}
+
+// Four points that are all at 5, and weigh 1, 1, 2 and 12.
+fn uneven_pile() -> Points {
+  Points.weighted(1, List.filled(4, 5.0), [1.0, 1.0, 2.0, 12.0])
+}
+
+// Expects a plan to have these chances, and its draws these weights, to within 1e-9.
+fn expect_plan(plan: Plan, chances: [F64], weights: [F64], edit rng: random.Rng) {
+  for at, chance in chances { expect (plan.chance(at) - chance).abs() <= 1e-9 }
+  for _ in 0..10 {
+    drawn = plan.draw(edit rng).points.weights
+    expect drawn.size == weights.size
+    for i, weight in weights { expect (drawn[i] - weight).abs() <= 1e-9 }
+  }
+}
+
+test "points in one place share the limit by their weights, up to a chance of one" (seed: u32) {
+  var rng = random.new(seed)
+  data = uneven_pile()
+  plan = Plan(data, 2, 2, edit rng)
+  expect_plan(plan, chances: [0.25, 0.25, 0.5, 1.0], weights: [4.0, 12.0], edit rng)
+}
+
+test "the others share the places that a named point leaves, up to a chance of one" (seed: u32) {
+  var rng = random.new(seed)
+  data = uneven_pile()
+  plan = Plan(data, 2, 3, edit rng, named: [0])
+  expect_plan(plan, chances: [1.0, 1.0 / 3.0, 2.0 / 3.0, 1.0], weights: [1.0, 3.0, 12.0], edit rng)
+}
+
+test "finding the points' own places gives -0 as 0, and doesn't use the generator" (seed: u32) {
+  var rng = random.new(seed), unused = random.new(seed)
+  found = find(Points(1, [7.0, -0.0, 7.0]), 3, edit rng)
+  expect found == Found { centers: [[0.0], [7.0]], cost: 0.0 }
+  expect 1.0 / found.centers[0][0] == F64.infinity()
+  expect rng.next() == unused.next()
+}
+
+test "data that fits keeps the sign of -0, and doesn't use the generator" (seed: u32) {
+  var rng = random.new(seed), unused = random.new(seed)
+  stand_in = summarize(Points(1, [7.0, -0.0, 7.0]), 2, 5, edit rng)
+  expect 1.0 / stand_in.points.coordinates[1] == -F64.infinity()
+  expect rng.next() == unused.next()
+}
+
+test "stand-ins that fit together are merged without using the generator" (seed: u32) {
+  var rng = random.new(seed), unused = random.new(seed)
+  part = summarize(counting(3), 2, 5, edit rng)
+  expect merge([part, part], 2, 6, edit rng).points.size() == 6
+  expect rng.next() == unused.next()
+}
+
+test "a stand-in can be compared for more centers than its cluster count" {
+  var rng = random.new(20)
+  data = Points(1, [0.0, 1.0, 2.0, 10.0])
+  comparison = compare(summarize(data, 1, 4, edit rng), data, [[0.0], [3.0], [9.0]])
+  expect comparison == Comparison { full_cost: 3.0, stand_in_cost: 3.0 }
+  expect comparison.relative_error() == 0.0
+}
+
+test "a merge's named positions count through parts with names and without" (seed: u32) {
+  var rng = random.new(seed)
+  plain = summarize(counting(3), 2, 5, edit rng)
+  with_names = summarize(counting(3), 2, 5, edit rng, named: [2, 0, 2])
+  parts = [with_names, plain, with_names]
+  expect with_names.named == [0, 2]
+  expect merge(parts, 2, 9, edit rng).named == [0, 2, 6, 8]
+  expect merge(parts, 2, 4, edit rng) fails :too_many_named(4)
+}
+
+// Returns the text of the problem that this call fails with.
+fn message_of<T: Owned>(call: fn() -> T fails Problem) -> Text {
+  _ = call() catch problem { return "{problem}" }
+  "it wasn't refused"
+}
+
+test "the refusals of points say what's wrong" {
+  expect message_of(() => Points.weighted(1, [5.0], [0.0]))
+    == "the weight of point 0 isn't positive and finite"
+  expect message_of(() => Points(2, [5.0])) == "the coordinates end partway through a point"
+}
+
+test "the refusal of an empty merge says what's wrong" {
+  var rng = random.new(21)
+  expect message_of(() => merge([], 2, 5, edit rng)) == "a merge needs at least one stand-in"
+}
+
+test "the refusal of a center with other dimensions says what's wrong" {
+  expect message_of(() => cost(counting(3), [[0.0, 0.0]])) == "expected 1 dimensions, but found 2"
+}
