@@ -12,7 +12,7 @@ import ./src/finding
 import ./src/importance { importances_are_wrong }
 import ./src/improving
 import ./src/labels
-import ./src/naming { count_different }
+import ./src/naming { count_different, first_outside }
 import ./src/points
 import ./src/problem
 import ./src/stand_ins
@@ -43,7 +43,7 @@ pub fn summarize(
     fails :no_clusters
   } else if limit < 1 {
     fails :no_room
-  } else if stand_ins.first_outside(named, data) is some(first) {
+  } else if first_outside(named, data) is some(first) {
     fails :bad_position(at) and at == first
   } else if count_different(named) >= limit and data.size() > limit {
     fails :too_many_named(count) and count == count_different(named)
@@ -55,9 +55,7 @@ pub fn summarize(
     result.points.size() == min(limit, data.size()) and result.is_drawn_from(data)
   }
 
-  claim if clusters >= 1
-      and limit >= max(1, data.size())
-      and stand_ins.first_outside(named, data) is none {
+  claim if clusters >= 1 and limit >= max(1, data.size()) and first_outside(named, data) is none {
     succeeds and identical(result.points, data)
   }
 

@@ -1,7 +1,7 @@
 // Turns scores into each point's chance of being kept.
 
 import ./importance { Score, max_total_score }
-import ./naming
+import ./marks { fill_in }
 
 // A point's chance is its tickets divided by `whole`. Chances are exact fractions so that they add
 // up to exactly `count`, which is how many points a draw keeps. `whole` is small enough that only a
@@ -68,19 +68,19 @@ pub fn Chances.in_proportion(scores: [Score], count: Size) -> Chances {
   chances
 }
 
-// Given the chances of the points that aren't named, adds a chance of one for each that is.
-pub fn Chances.with_named(self, is_named: [Bool]) -> Chances {
-  proved require @tickets.size == is_named.count(mark => not mark) and @count <= @tickets.size
-  claim result.count == @count + is_named.count(mark => mark)
-    and result.tickets.size == is_named.size
-  claim every at, mark in is_named {
+// Given the chances of the points that aren't marked, adds a chance of one for each that is.
+pub fn Chances.with_certain(self, is_certain: [Bool]) -> Chances {
+  proved require @tickets.size == is_certain.count(mark => not mark) and @count <= @tickets.size
+  claim result.count == @count + is_certain.count(mark => mark)
+    and result.tickets.size == is_certain.size
+  claim every at, mark in is_certain {
     if mark { result.tickets[at] == result.whole }
   }
 
   Chances {
-    tickets: naming.fill_in(@tickets, is_named, @whole),
+    tickets: fill_in(@tickets, is_certain, @whole),
     whole: @whole,
-    count: @count + is_named.count(mark => mark),
+    count: @count + is_certain.count(mark => mark),
   }
 }
 

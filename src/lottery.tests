@@ -21,10 +21,11 @@ test "over all its rolls, a meeting leaves each point's tickets the same on aver
 
 test "each point is kept as often as its chance says" {
   chances = Chances.in_proportion([1, 9, 4, 50, 2, 7, 3, 6, 8], 4)
+  lottery = Lottery(chances, [0, 1, 2, 0, 1, 0, 0, 1, 3], 4)
   var rng = random.new(7), counts = List.filled(9, 0)
   runs = 20_000
   for _ in 0..runs {
-    for at in draw(chances, [0, 1, 2, 0, 1, 0, 0, 1, 3], 4, edit rng) { counts[at] += 1 }
+    for at in lottery.draw(edit rng) { counts[at] += 1 }
   }
 
   for at, count in counts {
@@ -37,13 +38,12 @@ test "each point is kept as often as its chance says" {
 test "no set of points is lost more often than if each point were drawn by itself" {
   chances = Chances.in_proportion([1, 9, 4, 5, 2, 7, 3, 6], each(1, 3, 4))
   groups = each([0, 0, 0, 0, 0, 0, 0, 0], [0, 1, 2, 0, 1, 0, 0, 3])
+  lottery = Lottery(chances, groups, 4)
 
   // A set of points is a number with a bit for each.
   var rng = random.new(9), times_drawn = List.filled(256, 0)
   runs = 10_000
-  for _ in 0..runs {
-    times_drawn[draw(chances, groups, 4, edit rng).sum(at => 1 << at)] += 1
-  }
+  for _ in 0..runs { times_drawn[lottery.draw(edit rng).sum(at => 1 << at)] += 1 }
 
   for set in 1..256 {
     var risk = 1.0, lost = 0
@@ -65,7 +65,7 @@ test "each group keeps the sum of its chances, rounded up or down" (sizes: List<
   scores: List<Score> = (sizes + [0, 9]).map(size => Score(Int(size) + 1))
   chances = Chances.in_proportion(scores, rng.between(1, scores.size - 1))
   groups = scores.map(_ => rng.below(3))
-  kept = draw(chances, groups, 3, edit rng)
+  kept = Lottery(chances, groups, 3).draw(edit rng)
   for group in 0..3 {
     var due = 0
     for at, tickets in chances.tickets {
@@ -81,6 +81,6 @@ test "each group keeps the sum of its chances, rounded up or down" (sizes: List<
 test "a pattern that repeats in the data doesn't repeat in the draw" {
   var rng = random.new(8)
   chances = Chances.in_proportion(List<Score>.filled(1000, 1), 500)
-  evens = draw(chances, List.filled(1000, 0), 1, edit rng).count(at => at % 2 == 0)
+  evens = Lottery(chances, List.filled(1000, 0), 1).draw(edit rng).count(at => at % 2 == 0)
   expect 200 < evens < 300
 }

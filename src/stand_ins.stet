@@ -7,8 +7,8 @@ import parallel
 import random
 import ./chances { Chances }
 import ./importance
-import ./lottery
-import ./naming { count_different }
+import ./lottery { Lottery }
+import ./naming { Names, count_different, first_outside }
 import ./points { Points }
 import ./problem { Problem }
 import ./rough

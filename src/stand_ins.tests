@@ -29,7 +29,7 @@ test "a limit over twice the cluster count leaves no rough group out" (seed: u32
   data = scattered(50, 2, edit rng)
   clusters = rng.between(1, 8)
   plan = Plan(data, clusters, 2 * clusters + 1, edit rng)
-  expect Set.of(plan.draw(edit rng).positions.map(at => plan.groups[at])).size == clusters
+  expect Set.of(plan.draw(edit rng).positions.map(at => plan.lottery.groups[at])).size == clusters
 }
 
 // The rule for distant groups in README.md, with its w, D and C.
@@ -53,7 +53,7 @@ test "a group's chances add up to what its weight and its distance promise" (see
   limit = rng.between(1, 30)
   var same_rng = copy rng
   plan = Plan(data, clusters, limit, edit rng)
-  clustering = rough.cluster(data, plan.group_count, edit same_rng)
+  clustering = rough.cluster(data, plan.lottery.group_count, edit same_rng)
   centers = clustering.centers.map(at => copy data.point(at))
   pull = weight * F64(group.size) * squared_gap / (6.0 * plain_cost(data, centers))
   promised = F64(limit) * min(pull, 0.5 / F64(max(2, clusters)))

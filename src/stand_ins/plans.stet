@@ -3,18 +3,11 @@
 part of stand_ins
 
 // Each point's chance of being kept. It borrows the points, and can be drawn from many times.
-pub type Plan {
-  data: read Points,
-  chances: Chances,
-  groups: List<Int>,
-  group_count: Size,
-  named: List<Int>,
-}
-  claim @chances.tickets.size == @data.size() and @groups.size == @data.size()
-  claim every group in @groups { 0 <= group < @group_count }
+pub type Plan { data: read Points, lottery: Lottery, named: List<Int> }
+  claim @lottery.groups.size == @data.size()
   claim are_ascending(@named)
   claim every at in @named {
-    0 <= at < @data.size() and @chances.tickets[at] == @chances.whole
+    0 <= at < @data.size() and @lottery.chances.tickets[at] == @lottery.chances.whole
   }
 
 // Works out the chances for a stand-in of at most `limit` points, to be tried with up to `clusters`
@@ -53,62 +46,40 @@ pub fn Plan.new(
   }
 
   claim if succeeds {
-    result.group_count <= max(2, clusters) and 2 * result.group_count < max(3, limit)
+    group_count = result.lottery.group_count
+    group_count <= max(2, clusters) and 2 * group_count < max(3, limit)
   }
 
   if clusters < 1 { fail :no_clusters }
   if limit < 1 { fail :no_room }
-  if named.is_empty() { return plan_by_chance(data, clusters, limit, edit rng) }
-
-  is_named = naming.marks(named, data.size())
-  positions = lottery.positions_of(is_named)
-  prove every at in named { is_named[at] and positions.has(at) }
-  prove every at in positions { is_named[at] and named.has(at) }
+  names = Names(named, data)
   if data.size() <= limit {
-    return Plan { ..plan_by_chance(data, clusters, limit, edit rng), named: positions }
+    return Plan { data, lottery: Lottery.certain(data.size()), named: names.into_positions() }
   }
 
   // With no place left for the other points, nothing would make up for their cost.
-  if positions.size >= limit { fail :too_many_named(positions.size) }
+  places = limit - names.positions.size
+  if places < 1 { fail :too_many_named(names.positions.size) }
 
   // The others are planned as if they were all of the data. Heavy or remote named points would
   // otherwise draw the rough centers away from the distant groups that need them.
-  other_positions = lottery.positions_of(is_named.map(mark => not mark))
-  others = data.subset(other_positions, other_positions.map(at => data.weights[at]))
-  rest = plan_by_chance(others, clusters, limit - positions.size, edit rng)
-  chances = rest.chances.with_named(is_named)
-
-  // A certain point meets no other in the lottery, so any group will do for the named ones.
-  groups = naming.fill_in(rest.groups, is_named, 0)
-  prove 0 <= rest.groups[0] < rest.group_count
-  prove every group in groups { 0 <= group < rest.group_count }
-  prove every at in positions { chances.tickets[at] == chances.whole }
-  Plan { data, chances, groups, group_count: rest.group_count, named: positions }
+  others = names.others(data)
+  lottery = names.put_back(lottery_for(others else data, clusters, places, edit rng))
+  Plan { data, lottery, named: names.into_positions() }
 }
 
-// Returns the plan for points of which none is named.
-fn plan_by_chance(data: Points, clusters: Int, limit: Int, edit rng: random.Rng) -> Plan
+// Shares `limit` places among more points than that, by how much each could matter to a cost.
+fn lottery_for(data: Points, clusters: Int, limit: Int, edit rng: random.Rng) -> Lottery
     fails Problem {
-  require clusters >= 1, limit >= 1
+  require clusters >= 1, 1 <= limit < data.size()
   claim never panics except [importance.importances_are_wrong]
-  claim succeeds or (data.size() > limit and fails :overflow)
+  claim succeeds or fails :overflow
   claim if succeeds {
-    identical(result.data, data)
-      and result.size() == min(limit, data.size())
-      and result.named.is_empty()
-  }
-
-  claim if data.size() <= limit {
-    succeeds and every held in result.chances.tickets { held == result.chances.whole }
+    result.groups.size == data.size() and result.chances.count == limit
   }
 
   claim if succeeds {
     result.group_count <= max(2, clusters) and 2 * result.group_count < max(3, limit)
-  }
-
-  if data.size() <= limit {
-    chances = Chances.certain(data.size())
-    return Plan { data, chances, groups: List.filled(data.size(), 0), group_count: 1, named: [] }
   }
 
   // One center alone may land among the remote points, which would then seem to matter least.
@@ -123,13 +94,7 @@ fn plan_by_chance(data: Points, clusters: Int, limit: Int, edit rng: random.Rng)
   points = magnified else data
   clustering = rough.cluster(points, center_count, edit rng)
   chances = Chances.in_proportion(importance.scores(points, clustering), limit)
-  Plan {
-    data,
-    chances,
-    group_count: clustering.centers.size,
-    groups: take clustering.groups,
-    named: [],
-  }
+  Lottery(chances, take clustering.groups, clustering.centers.size)
 }
 
 // Returns the plan that a generator in this state leads to. It's for claims, which can't edit one.
@@ -140,7 +105,7 @@ pub fn plan_for(data: Points, clusters: Int, limit: Int, rng: random.Rng, named:
 }
 
 // How many points a draw keeps.
-pub fn Plan.size(self) -> Size { @chances.count }
+pub fn Plan.size(self) -> Size { @lottery.chances.count }
 
 // Returns the chance that a draw keeps the point at this position.
 pub fn Plan.chance(self, at: Int) -> F64 {
@@ -148,7 +113,7 @@ pub fn Plan.chance(self, at: Int) -> F64 {
   claim never panics
   claim 0.0 < result <= 1.0
 
-  @chances.of(at)
+  @lottery.chances.of(at)
 }
 
 // Draws a stand-in. Each point that's kept has its weight divided by its chance.
@@ -164,7 +129,7 @@ pub fn Plan.draw(self, edit rng: random.Rng) -> StandIn fails Problem {
     result.named == @named and every at in @named { result.has_named(at, @data.weights[at]) }
   }
 
-  positions = lottery.draw(@chances, @groups, @group_count, edit rng)
+  positions = @lottery.draw(edit rng)
   weights = positions.map(at => @data.weights[at] / @chance(at))
   if weights.any(weight => not weight.is_finite()) { fail :overflow }
   prove every weight in weights { weight > 0.0 }
@@ -205,9 +170,4 @@ pub spec fn StandIn.follows(self, plan: Plan) -> Bool {
     and every i, at in @positions {
       identical(@points.weights[i], plan.data.weights[at] / plan.chance(at))
     }
-}
-
-// The first of these positions at which the data has no point.
-pub spec fn first_outside(named: [Int], data: Points) -> Int? {
-  named.first_where(at => at < 0 or at >= data.size())
 }
