@@ -71,7 +71,13 @@ pub fn summarize(
   }
 
   plan = Plan(data, clusters, limit, edit rng, named)
+
+  // `follows` speaks of each weight divided by its chance, and `whole` doesn't divide. The prover
+  // has to be shown that dividing by a chance of one would change no bit.
   prove every weight in data.weights { identical(weight, weight / 1.0) }
+
+  // If the data fits, a draw would give the same stand-in, but only by running the lottery and
+  // copying a point at a time. `whole` copies it all at once, and plainly can't change it or fail.
   if plan.size() == data.size() { stand_ins.whole(plan) } else { plan.draw(edit rng) }
 }
 

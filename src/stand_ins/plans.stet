@@ -133,6 +133,9 @@ pub fn Plan.draw(self, edit rng: random.Rng) -> StandIn fails Problem {
   weights = positions.map(at => @data.weights[at] / @chance(at))
   if weights.any(weight => not weight.is_finite()) { fail :overflow }
   prove every weight in weights { weight > 0.0 }
+
+  // A named point keeps its own weight, though that's divided by its chance like any other. The
+  // prover has to be shown that the chance is one, and that dividing by one changes no bit.
   prove every at in @named { @chance(at) == 1.0 and positions.has(at) }
   prove every at in @named { identical(@chance(at), 1.0) }
   prove every weight in @data.weights { identical(weight, weight / 1.0) }
@@ -149,7 +152,7 @@ pub fn Plan.draw(self, edit rng: random.Rng) -> StandIn fails Problem {
   }
 }
 
-// Returns a stand-in that has all of the plan's data.
+// Returns a stand-in that has all of the plan's data, as a draw would if every chance were one.
 pub fn whole(plan: Plan) -> StandIn {
   claim identical(result.points, plan.data) and result.is_drawn_from(plan.data)
   claim every at in 0..plan.data.size() { result.positions[at] == at and result.positions.has(at) }
