@@ -6,8 +6,8 @@ pub module
 must only panic explicitly
 
 import random
-import ./src/costs { are_centers_for, are_on_centers }
-import ./src/distances { distance, label_at, total_cost }
+import ./src/costs { are_on_centers }
+import ./src/distances { are_centers_for, distance, label_at, total_cost }
 import ./src/finding
 import ./src/importance { importances_are_wrong }
 import ./src/improving

@@ -1,16 +1,12 @@
 // The k-means cost of points, for given centers.
 
-import math
 import parallel
+import ./blocks { cost_block_size, sum_of_blocks }
 import ./distances {
-  block_cost, block_costs, cost_between, distance, distance_at, distance_on_axes, label_at,
-  total_cost,
+  are_centers_for, block_cost, cost_between, distance_at, distance_on_axes, label_at, total_cost,
 }
 import ./points { Points }
 import ./problem { Problem }
-
-// Sums are made a block at a time. The size is fixed, so they don't depend on the number of cores.
-pub const block_size = 4096
 
 // How many centers a point is measured against at once.
 const lanes = 8
@@ -47,9 +43,9 @@ pub fn unchecked_total(points: Points, centers: [List<F64>]) -> F64 {
   claim identical(result, total_cost(points, centers))
 
   rows = in_batches(centers, points.dimensions)
-  sums = parallel.filled_by(points.size().ceil_div(block_size), block => {
-    start = block * block_size
-    range_cost(points, start, min(start + block_size, points.size()), rows, centers)
+  sums = parallel.filled_by(points.size().ceil_div(cost_block_size), block => {
+    start = block * cost_block_size
+    range_cost(points, start, min(start + cost_block_size, points.size()), rows, centers)
   })
 
   add_blocks(sums, points, centers)
@@ -59,15 +55,12 @@ pub fn unchecked_total(points: Points, centers: [List<F64>]) -> F64 {
 // The points and the centers are only for the claims.
 pub fn add_blocks(sums: [F64], _points: Points, _centers: [List<F64>]) -> F64 {
   proved require are_centers_for(_centers, _points)
-    and sums.size == _points.size().ceil_div(block_size)
+    and sums.size == _points.size().ceil_div(cost_block_size)
   proved require every block, sum in sums { identical(sum, block_cost(_points, block, _centers)) }
   claim identical(result, total_cost(_points, _centers))
 
   sum_of_blocks(sums)
 }
-
-// `total_cost` calls this too. It has its own name so that proofs needn't follow math.sum's order.
-pub fn sum_of_blocks(sums: [F64]) -> F64 { math.sum(sums) }
 
 // Fails unless this sum of the points' costs can be trusted.
 pub fn check_sum(sum: F64, points: Points, centers: [List<F64>]) fails Problem {
@@ -167,7 +160,10 @@ simd fn range_cost(
       var distances = [0.0; lanes]
       for axis, row in batch {
         invariant every lane in 0..lanes {
-          identical(distances[lane], distance_on_axes(point, in_lane(_centers, number, lane), axis))
+          identical(
+            distances[lane],
+            distance_on_axes(point, center_in_lane(_centers, number, lane), axis),
+          )
         }
 
         x = point[axis]
@@ -212,22 +208,15 @@ spec fn is_batch(rows: [Row], centers: [List<F64>], batch: Int) -> Bool {
   require 0 <= batch < centers.size.ceil_div(lanes)
 
   every lane in 0..lanes {
-    center = in_lane(centers, batch, lane)
+    center = center_in_lane(centers, batch, lane)
     center.size == rows.size and every axis, row in rows { identical(row[lane], center[axis]) }
   }
 }
 
-// The center that a lane holds.
-spec fn in_lane(centers: [List<F64>], batch: Int, lane: Int) -> [F64] {
+spec fn center_in_lane(centers: [List<F64>], batch: Int, lane: Int) -> [F64] {
   require 0 <= batch < centers.size.ceil_div(lanes), 0 <= lane < lanes
 
   centers[min(batch * lanes + lane, centers.size - 1)]
-}
-
-pub spec fn are_centers_for(centers: [List<F64>], points: Points) -> Bool {
-  centers.size >= 1 and every center in centers {
-    center.size == points.dimensions and center.all(x => x.is_finite())
-  }
 }
 
 pub spec fn are_on_centers(points: Points, centers: [List<F64>]) -> Bool {

@@ -11,7 +11,7 @@ test "each point costs its weight times its squared distance to the nearest cent
 test "it agrees with the plain version at the edges of blocks and batches" {
   var rng = random.new(1)
   dimensions = each(1, 5, 19)
-  points = scattered(each(1, block_size, block_size + 1), dimensions, edit rng)
+  points = scattered(each(1, cost_block_size, cost_block_size + 1), dimensions, edit rng)
   centers = random_places(each(1, lanes, lanes + 1, 2 * lanes + 3), dimensions, edit rng)
   expect is_close(total(points, centers), plain_cost(points, centers))
 }

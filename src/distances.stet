@@ -1,9 +1,26 @@
-// What a squared distance, a nearest center and a cost are, down to the last bit, for claims. The
-// cost and the labels are worked out in different ways, and both are proved to agree with these.
+// Squared distances, and the nearest centers and costs that follow from them.
+//
+// The spec functions say what each of those is, down to the last bit. They never run. costs.stet
+// and nearest.stet each have a loop of their own, and both are proved to agree with them. Only
+// `quick_distance` runs, and no cost or label that's returned is measured by it.
 
-import ./costs { are_centers_for, block_size, sum_of_blocks }
+import math
+import ./blocks { cost_block_size, sum_of_blocks }
 import ./points { Points }
 
+// The squared distance that rough centers and `find`'s starts are chosen by.
+//
+// It needn't agree with `distance` to the last bit, and with many dimensions it doesn't, since it
+// adds the axes in another order. It does have to be 0 just when `distance` is, since `find` counts
+// on the farthest point being away from every center. Changing how it rounds would change what a
+// seed gives.
+pub inline fn quick_distance(a: [F64], b: [F64]) -> F64 {
+  require a.size == b.size
+
+  math.sum_of_pairs(a, b, (x, y) => (x - y) * (x - y))
+}
+
+// The squared distance that costs and labels go by.
 pub spec fn distance(point: [F64], center: [F64]) -> F64 {
   require point.size == center.size
 
@@ -45,6 +62,12 @@ pub spec fn nearest_among(point: [F64], centers: [List<F64>], count: Int) -> Int
   }
 }
 
+pub spec fn are_centers_for(centers: [List<F64>], points: Points) -> Bool {
+  centers.size >= 1 and every center in centers {
+    center.size == points.dimensions and center.all(x => x.is_finite())
+  }
+}
+
 pub spec fn label_at(points: Points, at: Int, centers: [List<F64>]) -> Int {
   require 0 <= at < points.size(), are_centers_for(centers, points)
 
@@ -68,15 +91,21 @@ pub spec fn cost_between(points: Points, start: Int, end: Int, centers: [List<F6
 }
 
 pub spec fn block_cost(points: Points, block: Int, centers: [List<F64>]) -> F64 {
-  require 0 <= block < points.size().ceil_div(block_size), are_centers_for(centers, points)
+  require 0 <= block < points.size().ceil_div(cost_block_size), are_centers_for(centers, points)
 
-  cost_between(points, block * block_size, min((block + 1) * block_size, points.size()), centers)
+  cost_between(
+    points,
+    block * cost_block_size,
+    min((block + 1) * cost_block_size, points.size()),
+    centers,
+  )
 }
 
-pub spec fn block_costs(points: Points, centers: [List<F64>]) -> [F64] {
+spec fn block_costs(points: Points, centers: [List<F64>]) -> [F64] {
   require are_centers_for(centers, points)
 
-  range_list(0, points.size().ceil_div(block_size)).map(block => block_cost(points, block, centers))
+  range_list(0, points.size().ceil_div(cost_block_size))
+    .map(block => block_cost(points, block, centers))
 }
 
 pub spec fn total_cost(points: Points, centers: [List<F64>]) -> F64 {

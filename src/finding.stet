@@ -1,8 +1,8 @@
 // Finds centers, by improving several starts and keeping the cheapest.
 
 import random
-import ./costs { are_centers_for }
-import ./distances { label_at }
+import ./costs
+import ./distances { are_centers_for, label_at }
 import ./improving
 import ./labels
 import ./points { Points }

@@ -1,8 +1,9 @@
 // Improves centers by rounds of weighted k-means (Lloyd's algorithm).
 
 import parallel
-import ./costs { are_centers_for, block_size }
-import ./distances { block_cost, total_cost }
+import ./blocks { cost_block_size }
+import ./costs
+import ./distances { are_centers_for, block_cost, total_cost }
 import ./means { Means }
 import ./nearest
 import ./points { Points }
@@ -49,15 +50,15 @@ fn Survey.new(points: Points, centers: [List<F64>], with_means: Bool) -> Survey 
   proved require are_centers_for(centers, points)
   claim identical(result.sum, total_cost(points, centers)) and result.is_for(points, centers.size)
 
-  block_count = points.size().ceil_div(block_size)
+  block_count = points.size().ceil_div(cost_block_size)
   if not with_means {
     return Survey { sum: costs.unchecked_total(points, centers), blocks: [] }
   }
 
   var sums = List.filled(block_count, 0.0), blocks = List<Means?>.filled(block_count, none)
   parallel.each_index(block_count, block => {
-    start = block * block_size
-    var labels = List.filled(min(block_size, points.size() - start), 0)
+    start = block * cost_block_size
+    var labels = List.filled(min(cost_block_size, points.size() - start), 0)
     var distances = List.filled(labels.size, 0.0)
     sums[block] = nearest.assign(points, start, centers, edit labels, edit distances)
     blocks[block] = means.of(points, start, labels, centers.size)

@@ -19,7 +19,7 @@ test "weights count, and a center with no points stays in its place" {
 test "points in one place have exactly that mean" {
   expect improve(Points(1, [0.1, 0.1, 0.1]), [[0.1]], 10)
     == Improved { centers: [[0.1]], cost: 0.0, rounds: 0 }
-  expect improve(Points(1, List.filled(each(3, 2 * block_size + 3), 0.1)), [[5.0]], 10)
+  expect improve(Points(1, List.filled(each(3, 2 * cost_block_size + 3), 0.1)), [[5.0]], 10)
     == Improved { centers: [[0.1]], cost: 0.0, rounds: 1 }
 }
 
@@ -52,7 +52,7 @@ fn expect_near(found: [List<F64>], expected: [List<F64>]) {
 test "a round agrees with the plain version at the edges of blocks" {
   var rng = random.new(1)
   dimensions = each(1, 9)
-  points = scattered(each(1, block_size, 2 * block_size + 1), dimensions, edit rng)
+  points = scattered(each(1, cost_block_size, 2 * cost_block_size + 1), dimensions, edit rng)
   centers = random_places(each(1, 9), dimensions, edit rng)
   expect_near(improve(points, centers, 1).centers, plain_round(points, centers))
 }
@@ -143,8 +143,8 @@ test "a round whose weight or cost a float can't hold is refused" {
   expect improve(Points.weighted(1, [-1e154, 1e154], [1e-9, 1.0]), [[0.0]], 1) fails :overflow
 
   // Each block's weight fits, and their total doesn't.
-  size = 2 * block_size
-  heavy = Points.weighted(1, List.filled(size, 0.0), List.filled(size, 1e308 / block_size))
+  size = 2 * cost_block_size
+  heavy = Points.weighted(1, List.filled(size, 0.0), List.filled(size, 1e308 / cost_block_size))
   expect improve(heavy, [[0.5]], 1) fails :overflow
 }
 

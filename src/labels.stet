@@ -1,8 +1,9 @@
 // Labels points with their nearest centers, and adds up what each center has.
 
 import parallel
-import ./costs { are_centers_for, block_size }
-import ./distances { block_cost, label_at, total_cost }
+import ./blocks { cost_block_size }
+import ./costs
+import ./distances { are_centers_for, block_cost, label_at, total_cost }
 import ./nearest
 import ./points { Points }
 import ./problem { Problem }
@@ -46,21 +47,21 @@ pub fn label_unchecked(points: Points, centers: [List<F64>]) -> (Labeling, F64) 
   claim result.0.is_for(points, centers) and identical(result.1, total_cost(points, centers))
 
   var all_labels = List.filled(points.size(), 0)
-  var sums = List.filled(points.size().ceil_div(block_size), 0.0)
+  var sums = List.filled(points.size().ceil_div(cost_block_size), 0.0)
   var tallies = List.filled(sums.size, List<Tally>())
   parallel.each_index(sums.size, block => {
-    invariant every at in 0..min(block * block_size, points.size()) {
+    invariant every at in 0..min(block * cost_block_size, points.size()) {
       all_labels[at] == label_at(points, at, centers)
     }
 
     invariant every done in 0..block { identical(sums[done], block_cost(points, done, centers)) }
     invariant every done in 0..block {
-      are_tallies(tallies[done], all_labels.chunk_up_to(done, block_size), centers.size)
+      are_tallies(tallies[done], all_labels.chunk_up_to(done, cost_block_size), centers.size)
     }
 
-    edit labels = all_labels.chunk_up_to(block, block_size)
+    edit labels = all_labels.chunk_up_to(block, cost_block_size)
     var distances = List.filled(labels.size, 0.0)
-    start = block * block_size
+    start = block * cost_block_size
     sums[block] = nearest.assign(points, start, centers, edit labels, edit distances)
     tallies[block] =
       tally(labels, points.weights[start..start + labels.size], distances, centers.size)
@@ -70,9 +71,9 @@ pub fn label_unchecked(points: Points, centers: [List<F64>]) -> (Labeling, F64) 
 }
 
 fn add_up(take labels: List<Int>, blocks: [List<Tally>], center_count: Size) -> Labeling {
-  proved require blocks.size == labels.size.ceil_div(block_size)
+  proved require blocks.size == labels.size.ceil_div(cost_block_size)
   proved require every block, tallies in blocks {
-    are_tallies(tallies, labels.chunk_up_to(block, block_size), center_count)
+    are_tallies(tallies, labels.chunk_up_to(block, cost_block_size), center_count)
   }
 
   claim result.labels == old labels and result.has_totals(center_count)
@@ -81,10 +82,10 @@ fn add_up(take labels: List<Int>, blocks: [List<Tally>], center_count: Size) -> 
   var weights = List.filled(center_count, 0.0), center_costs = List.filled(center_count, 0.0)
   for block, tallies in blocks {
     invariant every center, count in counts {
-      count == labels[..min(block * block_size, labels.size)].count_of(center)
+      count == labels[..min(block * cost_block_size, labels.size)].count_of(center)
     }
 
-    spec before = labels[..block * block_size]
+    spec before = labels[..block * cost_block_size]
     for done, part in tallies {
       invariant every center, count in counts {
         count == before.count_of(center) + count_for(tallies[..done], center)

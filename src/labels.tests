@@ -46,7 +46,7 @@ fn expect_plain_labeling(points: Points, centers: [List<F64>]) {
 test "it agrees with the plain version at the edges of blocks and batches" {
   var rng = random.new(1)
   dimensions = each(1, 19)
-  points = scattered(each(1, 16, 17, block_size, block_size + 17), dimensions, edit rng)
+  points = scattered(each(1, 16, 17, cost_block_size, cost_block_size + 17), dimensions, edit rng)
   expect_plain_labeling(points, random_places(each(1, 19), dimensions, edit rng))
 }
 

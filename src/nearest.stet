@@ -1,8 +1,7 @@
 // Finds each point's nearest center, by the same squared distances as the cost.
 
-import ./costs { are_centers_for }
 import ./distances {
-  cost_between, distance, distance_at, distance_on_axes, label_at, nearest_among,
+  are_centers_for, cost_between, distance, distance_at, distance_on_axes, label_at, nearest_among,
 }
 import ./points { Points }
 
@@ -54,7 +53,9 @@ pub simd fn assign(
 inline fn fill_lanes(edit rows: [[F64; lanes]], points: Points, start: Int, count: Int) {
   proved require rows.size == points.dimensions
   proved require 0 <= start and 0 <= count <= lanes and start + count <= points.size()
-  claim every lane in 0..count { identical(in_lane(rows, lane), points.point(start + lane)) }
+  claim every lane in 0..count {
+    identical(point_in_lane(rows, lane), points.point(start + lane))
+  }
 
   for lane in 0..count {
     for axis, x in points.point(start + lane) { rows[axis][lane] = x }
@@ -68,19 +69,19 @@ inline fn nearest_in_lanes(
   proved require centers.size >= 1
     and every center in centers { center.size == rows.size and center.all(x => x.is_finite()) }
   claim every lane in 0..lanes {
-    is_nearest(in_lane(rows, lane), centers, centers.size, result.0[lane], result.1[lane])
+    is_nearest(point_in_lane(rows, lane), centers, centers.size, result.0[lane], result.1[lane])
   }
 
   var indexes = [0; lanes], least = [F64.infinity(); lanes]
   for index, center in centers {
     invariant every lane in 0..lanes {
-      is_nearest(in_lane(rows, lane), centers, index, indexes[lane], least[lane])
+      is_nearest(point_in_lane(rows, lane), centers, index, indexes[lane], least[lane])
     }
 
     distances = distances_in_lanes(rows, center)
     for lane in 0..lanes {
       invariant every l in 0..lane {
-        is_nearest(in_lane(rows, l), centers, index + 1, indexes[l], least[l])
+        is_nearest(point_in_lane(rows, l), centers, index + 1, indexes[l], least[l])
       }
 
       is_nearer = distances[lane] < least[lane]
@@ -95,13 +96,13 @@ inline fn nearest_in_lanes(
 inline fn distances_in_lanes(rows: [[F64; lanes]], center: [F64]) -> [F64; lanes] {
   proved require center.size == rows.size
   claim every lane in 0..lanes {
-    identical(result[lane], distance(in_lane(rows, lane), center))
+    identical(result[lane], distance(point_in_lane(rows, lane), center))
   }
 
   var distances = [0.0; lanes]
   for axis, row in rows {
     invariant every lane in 0..lanes {
-      identical(distances[lane], distance_on_axes(in_lane(rows, lane), center, axis))
+      identical(distances[lane], distance_on_axes(point_in_lane(rows, lane), center, axis))
     }
 
     x = center[axis]
@@ -111,8 +112,7 @@ inline fn distances_in_lanes(rows: [[F64; lanes]], center: [F64]) -> [F64; lanes
   distances
 }
 
-// The point that a lane holds.
-spec fn in_lane(rows: [[F64; lanes]], lane: Int) -> [F64] {
+spec fn point_in_lane(rows: [[F64; lanes]], lane: Int) -> [F64] {
   require 0 <= lane < lanes
 
   rows.map(row => row[lane])

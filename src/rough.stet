@@ -3,11 +3,10 @@
 import math
 import parallel
 import random
+import ./blocks { rough_block_size }
+import ./distances { quick_distance }
 import ./points { Points }
 import ./problem { Problem }
-
-// Sums are made a block at a time. The size is fixed, so they don't depend on the number of cores.
-const block_size = 4096
 
 // A group is the points that are nearest to one center, and has that center's index.
 pub data Clustering {
@@ -47,8 +46,8 @@ pub fn cluster(points: Points, count: Int, edit rng: random.Rng) -> Clustering f
     if drawn == count or cost == 0.0 { break }
 
     // Drawing a block and then a point in it saves a pass over all the points.
-    start = draw_by(block_costs, edit rng) * block_size
-    costs = List.filled_by(min(block_size, points.size() - start), i => {
+    start = draw_by(block_costs, edit rng) * rough_block_size
+    costs = List.filled_by(min(rough_block_size, points.size() - start), i => {
       points.weights[start + i] * clustering.distances[start + i]
     })
 
@@ -62,7 +61,7 @@ pub fn cluster(points: Points, count: Int, edit rng: random.Rng) -> Clustering f
 fn Clustering.add_center(edit self, points: Points, position: Int) -> List<F64> {
   proved require @is_of(points) and 0 <= position < points.size()
   claim @is_of(points) and @centers.size == old @centers.size + 1
-  claim result.size == points.size().ceil_div(block_size)
+  claim result.size == points.size().ceil_div(rough_block_size)
 
   center = points.point(position)
   new_group = @centers.size
@@ -72,23 +71,23 @@ fn Clustering.add_center(edit self, points: Points, position: Int) -> List<F64> 
   // one stays where it is. Most do, and then their coordinates needn't be read. A way that
   // overflows is only known to be longer than the largest float.
   safe_distances = @centers.map(other => {
-    min(squared_distance(points.point(other), center), F64.max_value()) / 4.0
+    min(quick_distance(points.point(other), center), F64.max_value()) / 4.0
   })
 
   edit all_groups = @groups[..]
   edit all_distances = @distances[..]
-  var block_costs = List.filled(points.size().ceil_div(block_size), 0.0)
+  var block_costs = List.filled(points.size().ceil_div(rough_block_size), 0.0)
   parallel.each_index(block_costs.size, block => {
     invariant every group in all_groups { 0 <= group <= new_group }
 
-    edit groups = all_groups.chunk_up_to(block, block_size)
-    edit distances = all_distances.chunk_up_to(block, block_size)
-    start = block * block_size
+    edit groups = all_groups.chunk_up_to(block, rough_block_size)
+    edit distances = all_distances.chunk_up_to(block, rough_block_size)
+    start = block * rough_block_size
     for i in 0..distances.size {
       invariant every group in groups { 0 <= group <= new_group }
 
       if distances[i] <= safe_distances[groups[i]] { continue }
-      distance = squared_distance(points.point(start + i), center)
+      distance = quick_distance(points.point(start + i), center)
       if distance < distances[i] { (groups[i], distances[i]) = (new_group, distance) }
     }
 
@@ -101,10 +100,4 @@ fn Clustering.add_center(edit self, points: Points, position: Int) -> List<F64> 
 // Some of the amounts are always positive, so a draw only fails if their total overflows.
 fn draw_by(amounts: [F64], edit rng: random.Rng) -> Int fails Problem {
   rng.weighted(amounts) else fail :overflow
-}
-
-pub inline fn squared_distance(a: [F64], b: [F64]) -> F64 {
-  require a.size == b.size
-
-  math.sum_of_pairs(a, b, (x, y) => (x - y) * (x - y))
 }

@@ -2,7 +2,7 @@ import ./samples { is_close, plain_distance, plain_nearest, scattered }
 
 test "every point belongs to its nearest center" {
   var rng = random.new(2)
-  points = scattered(each(20, block_size + 50), each(1, 3, 19), edit rng)
+  points = scattered(each(20, rough_block_size + 50), each(1, 3, 19), edit rng)
   clustering = cluster(points, 12, edit rng)
   expect Set.of(clustering.centers).size == 12
 
@@ -52,7 +52,7 @@ test "centers are drawn by weight, and then by weight times squared distance" {
 }
 
 test "a lone point in a later block is found, and then there's nothing left to draw" {
-  var points = Points(1, List.filled(2 * block_size + 7, 5.0)), rng = random.new(4)
+  var points = Points(1, List.filled(2 * rough_block_size + 7, 5.0)), rng = random.new(4)
   points.add([6.0])
   centers = cluster(points, Int.max_value(), edit rng).centers
   expect centers.size == 2 and centers[1] == points.size() - 1
@@ -60,16 +60,21 @@ test "a lone point in a later block is found, and then there's nothing left to d
 
 test "a point's own weight counts in a later block too" {
   // The first center is all but sure to be at 0. The other three places then cost 1, 1 and 8.
-  var points = Points.weighted(1, List.filled(block_size, 0.0), List.filled(block_size, 1e9))
+  var points =
+    Points.weighted(1, List.filled(rough_block_size, 0.0), List.filled(rough_block_size, 1e9))
   points.add([1.0], weight: 1.0)
-  for _ in 1..block_size { points.add([0.0]) }
+  for _ in 1..rough_block_size { points.add([0.0]) }
   points.add([2.0], weight: 0.25)
   points.add([-1.0], weight: 8.0)
 
   var rng = random.new(6), counts = Map<Int, Int>()
   runs = 300
   for _ in 0..runs { counts.increment(cluster(points, 2, edit rng).centers[1]) }
-  for (at, chance) in [(block_size, 0.1), (2 * block_size, 0.1), (2 * block_size + 1, 0.8)] {
+  for (at, chance) in [
+    (rough_block_size, 0.1),
+    (2 * rough_block_size, 0.1),
+    (2 * rough_block_size + 1, 0.8),
+  ] {
     expected = chance * F64(runs)
     expect (F64(counts.get(at) else 0) - expected).abs() < 4.0 * (expected * (1.0 - chance)).sqrt()
   }

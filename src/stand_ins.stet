@@ -5,6 +5,7 @@ part stand_ins/comparing, stand_ins/merging, stand_ins/plans
 
 import parallel
 import random
+import ./blocks { check_block_size }
 import ./chances { Chances }
 import ./importance
 import ./lottery { Lottery }

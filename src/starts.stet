@@ -2,9 +2,8 @@
 
 import parallel
 import random
-import ./costs { are_centers_for }
+import ./distances { are_centers_for, quick_distance }
 import ./points { Points }
-import ./rough { squared_distance }
 
 // Spreads centers by distance-weighted drawing, as rough.stet does, but draws several candidates
 // for each and keeps the one that leaves the lowest cost (greedy k-means++). With just one, two
@@ -69,7 +68,7 @@ fn bring_nearer(edit distances: [F64], points: Points, center: [F64]) {
   require distances.size == points.size(), center.size == points.dimensions
 
   for at, edit distance in distances {
-    distance = min(distance, squared_distance(points.point(at), center))
+    distance = min(distance, quick_distance(points.point(at), center))
   }
 }
 
@@ -78,7 +77,7 @@ fn cost_with(center: [F64], points: Points, distances: [F64]) -> F64 {
 
   var sum = 0.0
   for at, distance in distances {
-    sum += points.weights[at] * min(distance, squared_distance(points.point(at), center))
+    sum += points.weights[at] * min(distance, quick_distance(points.point(at), center))
   }
 
   sum

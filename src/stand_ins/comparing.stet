@@ -2,9 +2,6 @@
 
 part of stand_ins
 
-// How many kept points a thread checks at a time.
-const block_size = 4096
-
 // Fails unless the data has each of the stand-in's points at the position that it gives.
 pub fn check_kept_points(stand_in: StandIn, data: Points) fails Problem {
   require stand_in.data_size == data.size()
@@ -27,13 +24,13 @@ pub fn check_kept_points(stand_in: StandIn, data: Points) fails Problem {
 
   // A stand-in can be as large as its data, so this is spread over the cores, as a cost is.
   count = stand_in.positions.size
-  firsts = parallel.filled_by(count.ceil_div(block_size), block => {
-    start = block * block_size
-    stand_in.first_difference(data, start, min(start + block_size, count))
+  firsts = parallel.filled_by(count.ceil_div(check_block_size), block => {
+    start = block * check_block_size
+    stand_in.first_difference(data, start, min(start + check_block_size, count))
   })
 
   for block, first in firsts {
-    invariant stand_in.agrees_between(data, 0, min(block * block_size, count))
+    invariant stand_in.agrees_between(data, 0, min(block * check_block_size, count))
 
     if first is some(i) { fail :wrong_point(stand_in.positions[i]) }
   }
