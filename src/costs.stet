@@ -114,6 +114,8 @@ fn in_batches(centers: [List<F64>], dimensions: Int) -> List<Row> {
     batch_rows = List.filled_by(dimensions, axis => {
       var row = [0.0; lanes]
       for lane in 0..lanes {
+        // This repeats `center_in_lane` on purpose. Code can't call a spec function, and making
+        // that one ordinary would stop a user's release (callers/README.md).
         row[lane] = centers[min(batch * lanes + lane, centers.size - 1)][axis]
       }
 
@@ -150,6 +152,8 @@ simd fn range_cost(
     for number, batch in rows.chunks(points.dimensions) {
       // The batches that are left are those of the centers from this batch on.
       invariant number + _rest.remaining().size == _centers.size.ceil_div(lanes)
+
+      // Our own proof can do without this one. It's kept for users' releases (callers/README.md).
       invariant every i, later in _rest.remaining() { is_batch(later, _centers, number + i) }
 
       // No lane ever gets under the nearest center's distance, and that center's lane reaches it.
@@ -194,8 +198,8 @@ simd fn range_cost(
 
 // Whether the rows are those of the first `count` batches of centers.
 //
-// Its lists mustn't be given to ordinary code, such as `chunk`, which limits their size. This
-// project's proofs would still pass, but a user's release wouldn't (test/callers.sh).
+// It slices the rows, and doesn't call `chunk`, since giving its lists to ordinary code would stop
+// a user's release (callers/README.md).
 spec fn are_batches(rows: [Row], centers: [List<F64>], dimensions: Int, count: Int) -> Bool {
   require dimensions >= 1, 0 <= count <= centers.size.ceil_div(lanes)
 
@@ -213,6 +217,7 @@ spec fn is_batch(rows: [Row], centers: [List<F64>], batch: Int) -> Bool {
   }
 }
 
+// This has to stay a spec function, since `is_batch` gives it a proof's list (callers/README.md).
 spec fn center_in_lane(centers: [List<F64>], batch: Int, lane: Int) -> [F64] {
   require 0 <= batch < centers.size.ceil_div(lanes), 0 <= lane < lanes
 
@@ -226,6 +231,9 @@ pub spec fn are_on_centers(points: Points, centers: [List<F64>]) -> Bool {
 }
 
 // Whether measuring these centers succeeds, and gives exactly this.
+//
+// It gives its centers to `has_underflowed`, which is ordinary code. A user's release accepts that
+// today, but run test/callers.sh after changing either function (callers/README.md).
 pub spec fn is_cost_of(cost: F64, points: Points, centers: [List<F64>]) -> Bool {
   are_centers_for(centers, points)
     and identical(cost, total_cost(points, centers))

@@ -108,6 +108,8 @@ spec fn block_costs(points: Points, centers: [List<F64>]) -> [F64] {
     .map(block => block_cost(points, block, centers))
 }
 
+// This gives a list to `sum_of_blocks`, which is ordinary code. That list is no longer than the
+// points, and has to stay bounded, or a user's release would fail (callers/README.md).
 pub spec fn total_cost(points: Points, centers: [List<F64>]) -> F64 {
   require are_centers_for(centers, points)
 

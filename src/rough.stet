@@ -38,6 +38,7 @@ pub fn cluster(points: Points, count: Int, edit rng: random.Rng) -> Clustering f
 
   var next = draw_by(points.weights, edit rng)
   for drawn in 1..=count {
+    // Our own proof can do without this. It's kept for users' releases (callers/README.md).
     invariant clustering.is_of(points) and 0 <= next < points.size()
 
     block_costs = clustering.add_center(points, next)
@@ -78,6 +79,7 @@ fn Clustering.add_center(edit self, points: Points, position: Int) -> List<F64> 
   edit all_distances = @distances[..]
   var block_costs = List.filled(points.size().ceil_div(rough_block_size), 0.0)
   parallel.each_index(block_costs.size, block => {
+    // Our own proof can do without this. It's kept for users' releases (callers/README.md).
     invariant every group in all_groups { 0 <= group <= new_group }
 
     edit groups = all_groups.chunk_up_to(block, rough_block_size)

@@ -4,7 +4,7 @@
 # say what they have to print.
 #
 # A user's release proves some of the package's claims again, and that can fail where this project's
-# own proofs pass.
+# own proofs pass. callers/README.md says how.
 set -eu
 
 package=$PWD
