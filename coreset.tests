@@ -1,4 +1,4 @@
-import ./src/samples { add_blob, is_close, plain_cost, random_places, scattered }
+import ./src/samples { add_any_rows, add_blob, is_close, plain_cost, random_places, scattered }
 
 // A crowd at the origin, and then two groups of five that are far from it.
 fn crowd_and_outposts(crowd_size: Int, edit rng: random.Rng) -> Points {
@@ -206,10 +206,7 @@ test "points that are all in one place keep their total weight" {
 
 test "any numbers at all give a stand-in or a refusal" (rows: List<(F64, F64)>, seed: u32) {
   var data = Points(1), rng = random.new(seed)
-  for (x, weight) in rows {
-    data.add([x], weight.abs()) catch _ { continue }
-  }
-
+  add_any_rows(edit data, rows)
   limit = rng.between(1, 4)
   stand_in = summarize(data, rng.between(1, 4), limit, edit rng) catch :overflow {
     expect data.coordinates.any(x => x.abs() > 1e100) or data.weights.any(weight => weight > 1e100)
@@ -525,10 +522,7 @@ test "any numbers at all are labeled and improved on, or are refused and are hug
   places: List<F64>,
 ) {
   var data = Points(1)
-  for (x, weight) in rows {
-    data.add([x], weight.abs()) catch _ { continue }
-  }
-
+  add_any_rows(edit data, rows)
   starts = places.filter(x => x.is_finite()) + [1.0]
   centers: List<List<F64>> = starts.map(x => [x])
   (labeling, improved) = (label(data, centers), improve(data, centers, 1)) catch problem {

@@ -1,4 +1,4 @@
-import ./samples { on_grid, plain_label, rescale, scattered }
+import ./samples { add_any_rows, grid_places, on_grid, plain_label, rescale, scattered }
 
 test "the centers are the weighted means of the groups, in order" (seed: u32) {
   var rng = random.new(seed)
@@ -66,10 +66,7 @@ test "any numbers at all give sound centers, or are refused and are huge or tiny
   seed: u32,
 ) {
   var points = Points(1, [1.0]), rng = random.new(seed)
-  for (x, weight) in rows {
-    points.add([x], weight.abs()) catch _ { continue }
-  }
-
+  add_any_rows(edit points, rows)
   numbers = points.coordinates + points.weights
   clusters = rng.between(1, 4)
   found = find(points, clusters, 2, edit rng) catch problem {
@@ -95,7 +92,7 @@ test "a center that only loses its point by being put in order is moved too" {
 test "whatever the start, every center ends up as a label" (seed: u32) {
   var rng = random.new(seed)
   points = scattered(rng.between(8, 20), 2, edit rng)
-  start = List.filled_by(rng.between(1, 8), _ => copy on_grid(1, edit rng).point(0))
+  start = grid_places(rng.between(1, 8), edit rng)
   expect_settled(settle(points, start, rng.below(4)), points, start.size)
 }
 

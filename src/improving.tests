@@ -1,6 +1,8 @@
 import random
 import ./problem { Mismatch }
-import ./samples { is_close, on_grid, plain_cost, plain_label, random_places, rescale, scattered }
+import ./samples {
+  grid_places, is_close, on_grid, plain_cost, plain_label, random_places, rescale, scattered,
+}
 
 test "rounds are kept up to the limit, or until one doesn't lower the cost" {
   points = Points(1, [0.0, 2.0, 10.0, 12.0])
@@ -60,7 +62,7 @@ test "a round agrees with the plain version at the edges of blocks" {
 test "a point that's as near to two centers moves the first" (seed: u32) {
   var rng = random.new(seed)
   points = on_grid(rng.below(30), edit rng)
-  centers = List.filled_by(rng.between(1, 6), _ => copy on_grid(1, edit rng).point(0))
+  centers = grid_places(rng.between(1, 6), edit rng)
   expect_near(improve(points, centers, 1).centers, plain_round(points, centers))
 }
 

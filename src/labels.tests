@@ -1,7 +1,9 @@
 import math
 import random
 import ./problem { Mismatch }
-import ./samples { is_close, on_grid, plain_cost, plain_label, random_places, scattered }
+import ./samples {
+  grid_places, is_close, on_grid, plain_cost, plain_label, random_places, scattered,
+}
 
 test "each point gets its nearest center, and the lowest index wins a tie" {
   points = Points.weighted(1, [0.0, 1.0, 5.0, 9.0, 10.0], [1.0, 1.0, 2.0, 1.0, 3.0])
@@ -52,7 +54,7 @@ test "it agrees with the plain version at the edges of blocks and batches" {
 
 test "it agrees with the plain version where ties are common" (seed: u32) {
   var rng = random.new(seed)
-  centers = List.filled_by(rng.between(1, 20), _ => copy on_grid(1, edit rng).point(0))
+  centers = grid_places(rng.between(1, 20), edit rng)
   expect_plain_labeling(on_grid(rng.below(40), edit rng), centers)
 }
 

@@ -8,6 +8,14 @@ pub fn add_blob(edit points: Points, center: [F64], count: Int, edit rng: random
   for _ in 0..count { points.add(center.map(x => x + rng.normal())) }
 }
 
+// Adds a point of one dimension for each coordinate and weight, which may be any floats at all. A
+// weight loses its sign, and a row that `Points` still refuses is left out.
+pub fn add_any_rows(edit points: Points, rows: [(F64, F64)]) {
+  for (x, weight) in rows {
+    points.add([x], weight.abs()) catch _ { continue }
+  }
+}
+
 pub fn random_places(count: Size, dimensions: Size, edit rng: random.Rng) -> List<List<F64>> {
   List.filled_by(count, _ => List.filled_by(dimensions, _ => 40.0 * rng.float() - 20.0))
 }
@@ -19,14 +27,15 @@ pub fn scattered(count: Size, dimensions: Size, edit rng: random.Rng) -> Points 
   points
 }
 
-// Returns points on a 5 by 5 grid, with small whole weights, so that places repeat and distances
-// tie.
+// Returns places on a 5 by 5 grid, so that they repeat and distances tie.
+pub fn grid_places(count: Size, edit rng: random.Rng) -> List<List<F64>> {
+  List.filled_by(count, _ => [F64(rng.below(5)), F64(rng.below(5))])
+}
+
+// Returns points on that grid, with small whole weights.
 pub fn on_grid(count: Size, edit rng: random.Rng) -> Points {
   var points = Points(2)
-  for _ in 0..count {
-    points.add([F64(rng.below(5)), F64(rng.below(5))], F64(rng.between(1, 3)))
-  }
-
+  for place in grid_places(count, edit rng) { points.add(place, F64(rng.between(1, 3))) }
   points
 }
 

@@ -3,6 +3,7 @@
 
 import coreset { Points }
 import random
+import ./support/wrong { Wrong }
 
 const size = 50_000
 const centers: List<List<F64>> = [[0.0, 0.0], [30.0, 0.0], [60.0, 0.0]]
@@ -17,12 +18,6 @@ const cases: List<Case> = [
   Case { stray_share: 0.01, limit: 300, median: 10.0, high: 23.0 },
   Case { stray_share: 0.01, limit: 3000, median: 1.0, high: 3.0 },
 ]
-
-data Wrong { what: Text }
-
-Wrong is Shown {
-  fn text(self) -> Text { @what }
-}
 
 fn clusters_and_strays(stray_share: F64, edit rng: random.Rng) -> Points {
   var data = Points(2)

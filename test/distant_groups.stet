@@ -3,6 +3,7 @@
 
 import coreset { Plan, Points }
 import random
+import ./support/wrong { Wrong }
 
 const crowd_size = 50_000
 const group_size = 5
@@ -23,12 +24,6 @@ const cases: List<Case> = [
   Case { distance: 700.0, limit: 300, percent_lost: 0 },
   Case { distance: 700.0, limit: 3000, percent_lost: 0 },
 ]
-
-data Wrong { what: Text }
-
-Wrong is Shown {
-  fn text(self) -> Text { @what }
-}
 
 fn crowd_and_two_groups(distance: F64, edit rng: random.Rng) -> Points {
   var data = Points(2)

@@ -4,16 +4,11 @@
 import coreset { Points }
 import random
 import tasks
+import ./support/wrong { Wrong }
 
 const seeds = 100
 const distant: List<List<F64>> = [[900.0, 0.0], [0.0, -700.0]]
 const distant_size = 10
-
-data Wrong { what: Text }
-
-Wrong is Shown {
-  fn text(self) -> Text { @what }
-}
 
 fn true_centers() -> List<List<F64>> {
   crowds: List<List<F64>> = List.filled_by(16, i => [F64(i % 4 * 10), F64(i / 4 * 10)])

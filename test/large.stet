@@ -3,18 +3,13 @@
 import coreset { Points, StandIn }
 import math
 import random
+import ./support/wrong { Wrong }
 
 const size = 5_000_000
 const dimensions = 8
 const clusters = 50
 const limit = 5000
 const chunks = 10
-
-data Wrong { what: Text }
-
-Wrong is Shown {
-  fn text(self) -> Text { @what }
-}
 
 fn timed<T: Owned, E>(name: Str, work: fn() -> T fails E) -> T fails E {
   start = Clock.monotonic()

@@ -3,17 +3,12 @@
 
 import coreset { Plan, Points, StandIn }
 import random
+import ./support/wrong { Wrong }
 
 const size = 10_000
 const missing = -9999.0
 const limit = 100
 const seeds = 1000
-
-data Wrong { what: Text }
-
-Wrong is Shown {
-  fn text(self) -> Text { @what }
-}
 
 // Values around 0, of which this many are replaced by the code for a missing one.
 fn values(missing_count: Size) -> Points {
