@@ -9,11 +9,8 @@ fn crowd_and_outposts(crowd_size: Int, edit rng: random.Rng) -> Points {
   data
 }
 
-fn has_both_outposts(stand_in: StandIn) -> Bool {
-  [5, 10].all(from_end => {
-    start = stand_in.data_size - from_end
-    stand_in.positions.any(at => start <= at < start + 5)
-  })
+fn has_both_outposts(stand_in: StandIn, crowd_size: Int) -> Bool {
+  [crowd_size, crowd_size + 5].all(start => stand_in.positions.any(at => start <= at < start + 5))
 }
 
 test "data that fits is returned whole, however large its numbers are" {
@@ -27,7 +24,7 @@ test "data that fits is returned whole, however large its numbers are" {
 test "small distant groups are kept, which a uniform sample of this size would usually miss" {
   var rng = random.new(each(0..10))
   data = crowd_and_outposts(5000, edit rng)
-  expect has_both_outposts(summarize(data, each(1, 3), 30, edit rng))
+  expect has_both_outposts(summarize(data, each(1, 3), 30, edit rng), crowd_size: 5000)
 }
 
 // A crowd that's spread evenly through a box, and then a few rows that are very far from it.
@@ -76,7 +73,10 @@ test "with five places or more, very remote rows are favored and kept, for any c
 test "small distant groups are kept even if there are more clusters than the limit has room for" {
   var rng = random.new(each(0..5))
   data = crowd_and_outposts(500, edit rng)
-  expect has_both_outposts(summarize(data, each(100, Int.max_value()), 30, edit rng))
+  expect has_both_outposts(
+    summarize(data, each(100, Int.max_value()), 30, edit rng),
+    crowd_size: 500,
+  )
 }
 
 test "each of many small clusters is kept, whichever of many axes it lies along" {
@@ -142,8 +142,8 @@ test "one cluster gets the summary, the plan and the merge that two do" (seed: u
   expect outcomes[0] == outcomes[1]
 }
 
-// These answers were recorded before points could be named.
-test "a seed gives the stand-ins that it always has" {
+// This covers one small job with no names, in full, so a failure shows which points changed.
+test "a summary, a draw and their merge keep the recorded positions and weights" {
   var rng = random.new(1)
   data = Points.weighted(
     1,
@@ -164,8 +164,9 @@ test "a seed gives the stand-ins that it always has" {
   expect rng.next() == 14169508651843390294
 }
 
-// These answers were recorded before one cluster got a second rough center.
-test "for two clusters or more, a seed gives the stand-ins that it always has" {
+// This covers many jobs, by sums: 2 clusters or more, limits on both sides of those that make room
+// for another rough center, and summaries with no names that are merged with draws that have some.
+test "stand-ins for many cluster counts and limits, with names and without, have the recorded sums" {
   var rng = random.new(2), positions = 0, weights = 0.0
   data = scattered(200, 2, edit rng)
   for clusters in [2, 3, 10, Int.max_value()] {
@@ -312,20 +313,23 @@ test "a merge is only compared with its own chunks, in their order" {
   expect compare(merged, Points(1, [0.0, 1.0, 10.0, 12.0]), [[0.0]]) fails :wrong_point(3)
 }
 
-// The whole numbers from 0 to 99, with a half added to the one at this position.
-fn hundred(moved: Int? = none) -> Points {
-  Points(1, List.filled_by(100, at => F64(at) + if moved == at { 0.5 } else { 0.0 }))
+// The same points of one dimension, with a half added to the one at this position.
+fn nudged(data: Points, at: Int) -> Points {
+  var coordinates = copy data.coordinates
+  coordinates[at] += 0.5
+  Points(1, coordinates)
 }
 
 test "only kept points are checked, and they're named by their position in the data" (seed: u32) {
   var rng = random.new(seed)
-  stand_in = summarize(hundred(), 1, 10, edit rng)
-  expect compare(stand_in, hundred(), [[0.0]]).full_cost == 328_350.0
+  data = counting(100)
+  stand_in = summarize(data, 1, 10, edit rng)
+  expect compare(stand_in, data, [[0.0]]).full_cost == 328_350.0
   for at in 0..100 {
     if stand_in.positions.has(at) {
-      expect compare(stand_in, hundred(moved: at), [[0.0]]) fails :wrong_point(at)
+      expect compare(stand_in, nudged(data, at), [[0.0]]) fails :wrong_point(at)
     } else {
-      expect compare(stand_in, hundred(moved: at), [[0.0]]).full_cost == 328_350.25 + F64(at)
+      expect compare(stand_in, nudged(data, at), [[0.0]]).full_cost == 328_350.25 + F64(at)
     }
   }
 }
@@ -419,7 +423,7 @@ test "merges of merges keep original points, the limit, the distant groups and t
   var rng = random.new(each(0..5))
   data = crowd_and_outposts(5000, edit rng)
   merged = streamed(data, 1100, 500, edit rng)
-  expect merged.points.size() == 500 and has_both_outposts(merged)
+  expect merged.points.size() == 500 and has_both_outposts(merged, crowd_size: 5000)
   for i, at in merged.positions { expect merged.points.point(i) == data.point(at) }
   expect compare(merged, data, [[0.0, 0.0], [900.0, 0.0], [0.0, -700.0]]).relative_error() < 0.1
 }
@@ -654,7 +658,7 @@ test "named points that are huge and remote don't overflow, or cost a distant gr
   size = each(1e6, 1e308)
   for x in [-size, 0.0, size] { data.add([x, size], weight: size) }
   stand_in = summarize(data, 3, 30, edit rng, named: [510, 511, 512])
-  for start in [500, 505] { expect stand_in.positions.any(at => start <= at < start + 5) }
+  expect has_both_outposts(stand_in, crowd_size: 500)
   for at in 510..513 { expect weight_at(stand_in, at) == size }
 }
 
