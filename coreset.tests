@@ -1,225 +1,5 @@
-import ./src/samples { add_any_rows, add_blob, is_close, plain_cost, random_places, scattered }
-
-// A crowd at the origin, and then two groups of five that are far from it.
-fn crowd_and_outposts(crowd_size: Int, edit rng: random.Rng) -> Points {
-  var data = Points(2)
-  add_blob(edit data, [0.0, 0.0], crowd_size, edit rng)
-  add_blob(edit data, [900.0, 0.0], 5, edit rng)
-  add_blob(edit data, [0.0, -700.0], 5, edit rng)
-  data
-}
-
-fn has_both_outposts(stand_in: StandIn, crowd_size: Int) -> Bool {
-  [crowd_size, crowd_size + 5].all(start => stand_in.positions.any(at => start <= at < start + 5))
-}
-
-test "data that fits is returned whole, however large its numbers are" {
-  var rng = random.new(1)
-  data = Points.weighted(1, [1e300, -1e300, 1e300], [0.1, 1e308, 1e308])
-  stand_in = summarize(data, 2, each(3, 4, Int.max_value()), edit rng)
-  expect stand_in.points == data and stand_in.positions == [0, 1, 2]
-  expect summarize(Points(3), 2, 5, edit rng).points == Points(3)
-}
-
-test "small distant groups are kept, which a uniform sample of this size would usually miss" {
-  var rng = random.new(each(0..10))
-  data = crowd_and_outposts(5000, edit rng)
-  expect has_both_outposts(summarize(data, each(1, 3), 30, edit rng), crowd_size: 5000)
-}
-
-// A crowd that's spread evenly through a box, and then a few rows that are very far from it.
-fn crowd_and_remote_rows(crowd_size: Size, edit rng: random.Rng) -> Points {
-  var data = Points(rng.between(1, 3))
-  weight = rng.normal().exp()
-  for place in random_places(crowd_size, data.dimensions, edit rng) { data.add(place, weight) }
-
-  remote = List.filled_by(data.dimensions, _ => 1e9 * (1.0 + rng.float()))
-  spread = F64(rng.below(2))
-  for _ in 0..rng.between(1, crowd_size / 10) {
-    data.add(remote.map(x => x + spread * rng.normal()), weight)
-  }
-
-  data
-}
-
-// The promise in README.md goes by the rough centers' cost, so it doesn't notice poor ones.
-test "with five places or more, very remote rows are favored and kept, for any cluster count" (
-  seed: u32,
-) {
-  var rng = random.new(seed)
-  crowd_size = rng.between(200, 300)
-  data = crowd_and_remote_rows(crowd_size, edit rng)
-  named = List.filled_by(rng.below(4), at => at)
-  limit = named.size + rng.between(5, 40)
-  clusters = each(1, 2, rng.between(3, 30))
-
-  whole = summarize(data, clusters, data.size(), edit rng, named)
-  plan = Plan(data, clusters, limit, edit rng, named)
-  for stand_in in [
-    summarize(data, clusters, limit, edit rng, named),
-    plan.draw(edit rng),
-    merge([whole], clusters, limit, edit rng),
-  ] {
-    expect stand_in.positions.any(at => at >= crowd_size)
-  }
-
-  // More clusters split the crowd, into groups that may be as small as the remote one.
-  if clusters > 2 { return }
-  for ordinary in named.size..crowd_size {
-    for remote in crowd_size..data.size() { expect plan.chance(remote) > plan.chance(ordinary) }
-  }
-}
-
-test "small distant groups are kept even if there are more clusters than the limit has room for" {
-  var rng = random.new(each(0..5))
-  data = crowd_and_outposts(500, edit rng)
-  expect has_both_outposts(
-    summarize(data, each(100, Int.max_value()), 30, edit rng),
-    crowd_size: 500,
-  )
-}
-
-test "each of many small clusters is kept, whichever of many axes it lies along" {
-  var rng = random.new(each(0..3)), data = Points(40)
-  add_blob(edit data, List.filled(40, 0.0), 500, edit rng)
-  for far_axis in 0..40 {
-    add_blob(
-      edit data,
-      List.filled_by(40, axis => if axis == far_axis { 1e5 } else { 0.0 }),
-      3,
-      edit rng,
-    )
-  }
-
-  kept = summarize(data, 41, 90, edit rng).positions.filter(at => at >= 500)
-  expect Set.of(kept.map(at => (at - 500) / 3)).size == 40
-}
-
-test "a remote point is kept even if every point's cost is too small for a float" {
-  (unit, weight) = each((1e-16, 1e-300), (1e-170, 1.0))
-  var rng = random.new(1), data = Points(1)
-  for _ in 0..500 { data.add([unit * rng.normal()], weight) }
-  data.add([unit * 1000.0], weight)
-  expect summarize(data, 2, 20, edit rng).positions.has(500)
-}
-
-test "the cost is close both for centers that serve the distant groups and for ones that don't" {
-  var rng = random.new(each(0..5))
-  data = crowd_and_outposts(5000, edit rng)
-  stand_in = summarize(data, 3, 500, edit rng)
-  tries: List<List<List<F64>>> = [
-    [[0.0, 0.0], [900.0, 0.0], [0.0, -700.0]],
-    [[-1.0, 0.0], [1.0, 0.0], [900.0, 0.0]],
-    [[50.0, 50.0]],
-  ]
-
-  for centers in tries {
-    expect is_close(cost(stand_in.points, centers), plain_cost(data, centers), 0.1)
-  }
-}
-
-test "a summary is one draw from a plan, and a seed repeats it" (seed: u32) {
-  var rng = random.new(seed)
-  data = scattered(100, 2, edit rng)
-  limit = each(1, 10, 99, 100)
-  var same_rng = copy rng
-  expect summarize(data, 4, limit, edit rng)
-    == Plan(data, 4, limit, edit same_rng).draw(edit same_rng)
-}
-
-test "one cluster gets the summary, the plan and the merge that two do" (seed: u32) {
-  var rng = random.new(seed)
-  data = scattered(rng.between(1, 40), 2, edit rng)
-  named = List.filled_by(rng.below(3), _ => rng.below(data.size()))
-  limit = 2 * named.size + rng.between(1, 20)
-  outcomes = [1, 2].map(clusters => {
-    var own_rng = copy rng
-    summary = summarize(data, clusters, limit, edit own_rng, named)
-    drawn = Plan(data, clusters, limit, edit own_rng, named).draw(edit own_rng)
-    (summary, drawn, merge([summary, drawn], clusters, limit, edit own_rng))
-  })
-
-  expect outcomes[0] == outcomes[1]
-}
-
-// This covers one small job with no names, in full, so a failure shows which points changed.
-test "a summary, a draw and their merge keep the recorded positions and weights" {
-  var rng = random.new(1)
-  data = Points.weighted(
-    1,
-    List.filled_by(40, at => F64(at * at)),
-    List.filled_by(40, at => F64(1 + at % 3)),
-  )
-
-  summary = summarize(data, 2, 6, edit rng)
-  drawn = Plan(data, 3, 7, edit rng).draw(edit rng)
-  merged = merge([summary, drawn], 2, 5, edit rng)
-  expect summary.positions == [8, 12, 26, 28, 34, 36]
-  expect drawn.positions == [4, 6, 19, 25, 28, 33, 38]
-  expect merged.positions == [12, 28, 65, 68, 78]
-  expect merged.points.weights == [
-    52.17149143670815, 29.549911138622843, 27.88407158478169, 29.549911138622804,
-    14.561140812225233,
-  ]
-  expect rng.next() == 14169508651843390294
-}
-
-// This covers many jobs, by sums: 2 clusters or more, limits on both sides of those that make room
-// for another rough center, and summaries with no names that are merged with draws that have some.
-test "stand-ins for many cluster counts and limits, with names and without, have the recorded sums" {
-  var rng = random.new(2), positions = 0, weights = 0.0
-  data = scattered(200, 2, edit rng)
-  for clusters in [2, 3, 10, Int.max_value()] {
-    for limit in [1, 2, 4, 5, 6, 7, 40] {
-      summary = summarize(data, clusters, limit, edit rng)
-      drawn = Plan(data, clusters, limit + 2, edit rng, named: [3, 150]).draw(edit rng)
-      merged = merge([summary, drawn], clusters, limit + 2, edit rng)
-      for stand_in in [summary, drawn, merged] {
-        for i, at in stand_in.positions {
-          positions += (i + 1) * at
-          weights += F64(at) * stand_in.points.weights[i]
-        }
-      }
-    }
-  }
-
-  expect (positions, weights, rng.next()) == (2097555, 5254343.371214365, 3029919299955537191)
-}
-
-test "a point whose chance is one comes through a summary and a merge with its own weight" (
-  seed: u32,
-) {
-  var rng = random.new(seed), data = scattered(200, 2, edit rng)
-  data.add([5000.0, 5000.0], weight: 0.25)
-  stand_in = summarize(data, 3, 20, edit rng)
-  expect stand_in.positions[19] == 200 and stand_in.points.weights[19] == 0.25
-
-  other = summarize(scattered(100, 2, edit rng), 3, 20, edit rng)
-  merged = merge([other, stand_in], 3, 20, edit rng)
-  expect merged.positions[19] == 300 and merged.points.weights[19] == 0.25
-}
-
-test "points that are all in one place keep their total weight" {
-  var rng = random.new(4)
-  stand_in = summarize(Points(1, List.filled(100, 7.0)), each(1, 500), each(1, 8), edit rng)
-  expect is_close(cost(stand_in.points, [[8.0]]), 100.0)
-}
-
-test "any numbers at all give a stand-in or a refusal" (rows: List<(F64, F64)>, seed: u32) {
-  var data = Points(1), rng = random.new(seed)
-  add_any_rows(edit data, rows)
-  limit = rng.between(1, 4)
-  stand_in = summarize(data, rng.between(1, 4), limit, edit rng) catch :overflow {
-    expect data.coordinates.any(x => x.abs() > 1e100) or data.weights.any(weight => weight > 1e100)
-    return
-  }
-
-  expect stand_in.points.size() == min(limit, data.size())
-  for i, at in stand_in.positions {
-    expect stand_in.points.point(i) == data.point(at)
-      and stand_in.points.weights[i] >= data.weights[at]
-  }
-}
+import ./src/samples { add_any_rows, add_blob, is_close, plain_cost, scattered }
+import ./tests/helpers { counting, crowd_and_outposts, expect_plan, has_both_outposts, uneven_pile }
 
 test "a comparison has both costs" {
   var rng = random.new(5)
@@ -551,11 +331,6 @@ test "the refusals of finding and improving say what's wrong" {
   expect "{Problem.negative_rounds}" == "the number of rounds can't be negative"
 }
 
-// The whole numbers from `start` on, each weighing 1.
-fn counting(count: Size, start: Int = 0) -> Points {
-  Points(1, List.filled_by(count, i => F64(start + i)))
-}
-
 // The weight that a stand-in gives the point at this position, if it kept it.
 fn weight_at(stand_in: StandIn, position: Int) -> F64? {
   stand_in.positions.find(position).map(i => stand_in.points.weights[i])
@@ -758,28 +533,6 @@ test "a merge reports no parts, then their dimensions, then the cluster count, t
   expect merge([narrow], 2, 0, edit rng) fails :no_room
 }
 
-// Four points that are all at 5, and weigh 1, 1, 2 and 12.
-fn uneven_pile() -> Points {
-  Points.weighted(1, List.filled(4, 5.0), [1.0, 1.0, 2.0, 12.0])
-}
-
-// Expects a plan to have these chances, and its draws these weights, to within 1e-9.
-fn expect_plan(plan: Plan, chances: [F64], weights: [F64], edit rng: random.Rng) {
-  for at, chance in chances { expect (plan.chance(at) - chance).abs() <= 1e-9 }
-  for _ in 0..10 {
-    drawn = plan.draw(edit rng).points.weights
-    expect drawn.size == weights.size
-    for i, weight in weights { expect (drawn[i] - weight).abs() <= 1e-9 }
-  }
-}
-
-test "points in one place share the limit by their weights, up to a chance of one" (seed: u32) {
-  var rng = random.new(seed)
-  data = uneven_pile()
-  plan = Plan(data, 2, 2, edit rng)
-  expect_plan(plan, chances: [0.25, 0.25, 0.5, 1.0], weights: [4.0, 12.0], edit rng)
-}
-
 test "the others share the places that a named point leaves, up to a chance of one" (seed: u32) {
   var rng = random.new(seed)
   data = uneven_pile()
@@ -792,13 +545,6 @@ test "finding the points' own places gives -0 as 0, and doesn't use the generato
   found = find(Points(1, [7.0, -0.0, 7.0]), 3, edit rng)
   expect found == Found { centers: [[0.0], [7.0]], cost: 0.0 }
   expect 1.0 / found.centers[0][0] == F64.infinity()
-  expect rng.next() == unused.next()
-}
-
-test "data that fits keeps the sign of -0, and doesn't use the generator" (seed: u32) {
-  var rng = random.new(seed), unused = random.new(seed)
-  stand_in = summarize(Points(1, [7.0, -0.0, 7.0]), 2, 5, edit rng)
-  expect 1.0 / stand_in.points.coordinates[1] == -F64.infinity()
   expect rng.next() == unused.next()
 }
 
