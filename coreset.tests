@@ -1,5 +1,8 @@
 import ./src/samples { add_any_rows, add_blob, is_close, plain_cost, scattered }
-import ./tests/helpers { counting, crowd_and_outposts, expect_plan, has_both_outposts, uneven_pile }
+import ./tests/helpers {
+  all_of, counting, crowd_and_outposts, expect_plan, has_both_outposts, one_two_three, uneven_pile,
+  weight_at,
+}
 
 test "a comparison has both costs" {
   var rng = random.new(5)
@@ -44,13 +47,6 @@ test "a stand-in isn't compared with data of another shape" {
   expect compare(stand_in, Points(2, List.filled(6, 0.0)), [[0.0, 0.0]]) fails :wrong_dimensions(_)
 }
 
-// The stand-in that has all of these points.
-fn all_of(coordinates: [F64], dimensions: Int = 1) -> StandIn {
-  var rng = random.new(14)
-  data = Points(dimensions, coordinates)
-  summarize(data, 1, max(1, data.size()), edit rng)
-}
-
 test "a stand-in isn't compared with another chunk of the same size" {
   expect compare(all_of([0.0, 1.0, 2.0]), Points(1, [0.0, 1.0, 20.0]), [[0.0]]) fails :wrong_point(
     2
@@ -82,15 +78,6 @@ test "the first point that differs is named, whichever axis it differs on" {
   stand_in = all_of([0.0, 0.0, 1.0, 1.0, 2.0, 2.0], dimensions: 2)
   data = Points(2, [0.0, 0.0, 1.0, 5.0, 9.0, 2.0])
   expect compare(stand_in, data, [[0.0, 0.0]]) fails :wrong_point(1)
-}
-
-test "a merge is only compared with its own chunks, in their order" {
-  var rng = random.new(15)
-  merged = merge([all_of([0.0, 1.0]), all_of([10.0, 11.0])], 1, 4, edit rng)
-  expect compare(merged, Points(1, [0.0, 1.0, 10.0, 11.0]), [[0.0]])
-    == Comparison { full_cost: 222.0, stand_in_cost: 222.0 }
-  expect compare(merged, Points(1, [10.0, 11.0, 0.0, 1.0]), [[0.0]]) fails :wrong_point(0)
-  expect compare(merged, Points(1, [0.0, 1.0, 10.0, 12.0]), [[0.0]]) fails :wrong_point(3)
 }
 
 // The same points of one dimension, with a half added to the one at this position.
@@ -157,130 +144,6 @@ test "the stand-in of no points is compared with no points" {
     == Comparison { full_cost: 0.0, stand_in_cost: 0.0 }
 }
 
-test "stand-ins that fit together are merged whole, with positions that count through the chunks" {
-  var rng = random.new(7)
-  chunks = [Points.weighted(1, [1.0, 2.0], [0.5, 3.0]), Points(1), Points(1, [9.0])]
-  merged = merge(chunks.map(chunk => summarize(chunk, 1, 5, edit rng)), 1, 3, edit rng)
-  expect merged.points == Points.weighted(1, [1.0, 2.0, 9.0], [0.5, 3.0, 1.0])
-  expect merged.positions == [0, 1, 2] and merged.data_size == 3
-}
-
-// A chunk's size and its own limit.
-type Chunk { size: Small, limit: Small }
-type Small = Int where 0 <= it <= 8
-
-test "a merge's positions find the rows of uneven chunks" (chunks: List<Chunk>, seed: u32) {
-  // Each point's coordinate is its row's number.
-  var rng = random.new(seed), rows = 0, offered = List<F64>()
-  var parts: List<StandIn> = [summarize(Points(1), 1, 1, edit rng)]
-  for chunk in chunks {
-    data = Points(1, List.filled_by(chunk.size, i => F64(rows + i)))
-    part = summarize(data, 2, chunk.limit + 1, edit rng)
-    offered.extend(part.points.coordinates)
-    parts.push(part)
-    rows += chunk.size
-  }
-
-  merged = merge(parts, 2, rng.between(1, offered.size + 1), edit rng)
-  expect merged.data_size == rows
-  expect merged.points.coordinates == merged.positions.map(at => F64(at))
-  expect merged.points.coordinates.all(row => offered.has(row))
-  expect Set.of(merged.positions).size == merged.points.size()
-}
-
-// Summarizes the data a chunk at a time, and merges each chunk's stand-in into a running one.
-fn streamed(data: Points, chunk_size: Int, limit: Int, edit rng: random.Rng) -> StandIn {
-  var so_far = summarize(Points(2), 3, limit, edit rng)
-  for index, weights in data.weights.chunks(chunk_size).list() {
-    chunk = Points.weighted(2, data.coordinates.chunk_up_to(index, 2 * chunk_size), weights)
-    so_far = merge([so_far, summarize(chunk, 3, limit, edit rng)], 3, limit, edit rng)
-  }
-
-  so_far
-}
-
-test "merges of merges keep original points, the limit, the distant groups and the cost" {
-  var rng = random.new(each(0..5))
-  data = crowd_and_outposts(5000, edit rng)
-  merged = streamed(data, 1100, 500, edit rng)
-  expect merged.points.size() == 500 and has_both_outposts(merged, crowd_size: 5000)
-  for i, at in merged.positions { expect merged.points.point(i) == data.point(at) }
-  expect compare(merged, data, [[0.0, 0.0], [900.0, 0.0], [0.0, -700.0]]).relative_error() < 0.1
-}
-
-test "after any merges, data is refused just if a kept point has moved, naming the first" (
-  seed: u32,
-) {
-  var rng = random.new(seed)
-  data = scattered(rng.between(1, 30), 2, edit rng)
-  stand_in = streamed(data, rng.between(1, 30), rng.between(1, 12), edit rng)
-  centers: List<List<F64>> = [[1.0, 2.0]]
-  expect compare(stand_in, data, centers).full_cost == cost(data, centers)
-
-  var coordinates = copy data.coordinates, moved = List<Int>()
-  for _ in 0..rng.between(0, 4) {
-    at = rng.below(data.size())
-    coordinates[2 * at + rng.below(2)] += 1e-12
-    moved.push(at)
-  }
-
-  // Its weights differ too, which doesn't count.
-  other = Points(2, coordinates)
-  if moved.filter(at => stand_in.positions.has(at)).min() is some(first) {
-    expect compare(stand_in, other, centers) fails :wrong_point(first)
-  } else {
-    expect compare(stand_in, other, centers) == Comparison {
-      full_cost: cost(other, centers),
-      stand_in_cost: cost(stand_in.points, centers),
-    }
-  }
-}
-
-test "a merged stand-in's cost is the data's cost on average" {
-  var rng = random.new(8), sum = 0.0
-  data = scattered(60, 2, edit rng)
-  centers: List<List<F64>> = [[-5.0, 0.0], [10.0, 3.0]]
-  runs = 1500
-  for _ in 0..runs {
-    sum += plain_cost(streamed(data, 25, 12, edit rng).points, centers)
-  }
-
-  expect is_close(sum / F64(runs), plain_cost(data, centers), 0.03)
-}
-
-test "a merge of nothing, or of different dimensions, is refused" {
-  var rng = random.new(9)
-  parts = [1, 2].map(dimensions => summarize(Points(dimensions), 1, 5, edit rng))
-  expect merge([], 1, 5, edit rng) fails :nothing_to_merge
-  expect merge(parts, 1, 5, edit rng) fails :wrong_dimensions(Mismatch { expected: 1, found: 2 })
-}
-
-// Merges a stand-in for three points with itself, over and over.
-fn doubled(times: Int, edit rng: random.Rng) -> StandIn {
-  var stand_in = summarize(Points(1, [0.0, 1.0, 2.0]), 1, 2, edit rng)
-  for _ in 0..times { stand_in = merge([stand_in, stand_in], 1, 2, edit rng) }
-  stand_in
-}
-
-test "a merge that would stand for more points than a position can count is refused" {
-  var rng = random.new(10)
-  huge = doubled(54, edit rng)
-  expect huge.data_size == 3 << 54
-  expect merge([huge, huge], 1, each(2, 4), edit rng) fails :too_much_data
-
-  // These sizes add up to more than an Int holds.
-  expect merge(List.filled(200, huge), 1, 2, edit rng) fails :too_much_data
-}
-
-test "a merge can stand for exactly 2^56 points, and no more" {
-  var rng = random.new(11)
-  one = summarize(Points(1, [5.0]), 1, 2, edit rng)
-  var full = one
-  for _ in 0..56 { full = merge([full, full], 1, 2, edit rng) }
-  expect full.data_size == 1 << 56
-  expect merge([full, one], 1, 2, edit rng) fails :too_much_data
-}
-
 test "finding makes 10 tries unless it's given another number" {
   var rng = random.new(16)
   data = scattered(50, 2, edit rng)
@@ -331,11 +194,6 @@ test "the refusals of finding and improving say what's wrong" {
   expect "{Problem.negative_rounds}" == "the number of rounds can't be negative"
 }
 
-// The weight that a stand-in gives the point at this position, if it kept it.
-fn weight_at(stand_in: StandIn, position: Int) -> F64? {
-  stand_in.positions.find(position).map(i => stand_in.points.weights[i])
-}
-
 test "named points are kept with their own weights, and a plan gives them a chance of one" (
   seed: u32,
 ) {
@@ -365,8 +223,6 @@ test "the points that aren't named make up for just each other" (seed: u32) {
   expect stand_in.points.size() == 3 and weight_at(stand_in, 0) == 1.0
   expect stand_in.points.weights[1..].all(weight => is_close(weight, 4.5))
 }
-
-fn one_two_three() -> Points { Points.weighted(1, [0.0, 1.0, 2.0], [1.0, 2.0, 3.0]) }
 
 test "data that fits is returned whole, but the first name outside it is refused" (seed: u32) {
   var rng = random.new(seed)
@@ -437,66 +293,6 @@ test "named points that are huge and remote don't overflow, or cost a distant gr
   for at in 510..513 { expect weight_at(stand_in, at) == size }
 }
 
-test "named points stay named through merges" (seed: u32) {
-  var rng = random.new(seed)
-  first = summarize(counting(100), 2, 20, edit rng, named: [3])
-  second = summarize(counting(100, start: 100), 2, 20, edit rng, named: [0, 99])
-  merged = merge([first, second], 2, 12, edit rng)
-  again = merge([merged], 2, 8, edit rng)
-  expect merged.points.size() == 12 and again.points.size() == 8
-  for stand_in in [merged, again] {
-    for at in [3, 100, 199] { expect weight_at(stand_in, at) == 1.0 }
-    expect compare(stand_in, counting(200), [[0.0]]).full_cost == 2_646_700.0
-  }
-}
-
-test "a point stays named if its chunk was returned whole" (seed: u32) {
-  var rng = random.new(seed)
-  first = summarize(counting(100), 2, 20, edit rng, named: [3])
-  whole = summarize(one_two_three(), 2, 5, edit rng, named: [1])
-  merged = merge([first, whole], 2, 8, edit rng)
-  expect merged.points.size() == 8
-  expect weight_at(merged, 3) == 1.0 and weight_at(merged, 101) == 2.0
-}
-
-test "a merge is refused if its named points fill the limit, unless the parts fit" (seed: u32) {
-  var rng = random.new(seed)
-  part = summarize(counting(10), 2, 3, edit rng, named: [2, 7])
-  expect merge([part, part], 2, each(1, 3, 4), edit rng) fails :too_many_named(4)
-  expect merge([part, part], 0, 4, edit rng) fails :no_clusters
-  expect merge([part, part], 2, 5, edit rng).named == [2, 7, 12, 17]
-
-  all_named = summarize(counting(2), 2, 2, edit rng, named: [0, 1])
-  expect merge([all_named, all_named], 2, 4, edit rng).named == [0, 1, 2, 3]
-}
-
-test "just the named rows stay named, with their own weights, through any merges" (
-  chunks: List<Chunk>,
-  seed: u32,
-) {
-  var rng = random.new(seed), data = Points(2), named_rows = List<Int>()
-  var parts: List<StandIn> = [summarize(Points(2), 1, 1, edit rng)]
-  for chunk in chunks {
-    points = scattered(chunk.size, 2, edit rng)
-    named = List.filled_by(rng.between(0, chunk.size), _ => rng.below(chunk.size))
-    named_rows.extend(named.map(at => data.size() + at))
-    for at, weight in points.weights { data.add(points.point(at), weight) }
-    plan = Plan(points, 2, Set.of(named).size + chunk.limit + 1, edit rng, named)
-    parts.push(plan.draw(edit rng))
-
-    // This merges the last few parts, or none.
-    last = parts.split_off(rng.between(0, parts.size))
-    if last.is_empty() { continue }
-    parts.push(merge(last, 2, last.sum(part => part.named.size) + rng.between(1, 12), edit rng))
-  }
-
-  expected = Set.of(named_rows).keys().sorted()
-  merged = merge(parts, 2, expected.size + rng.between(1, 4), edit rng)
-  expect merged.named == expected
-  for at in expected { expect weight_at(merged, at) == data.weights[at] }
-  for i, at in merged.positions { expect merged.points.point(i) == data.point(at) }
-}
-
 test "with named points, a summary's cost and a merge's are the data's on average" {
   var rng = random.new(18), summarized = 0.0, merged = 0.0
   data = scattered(60, 2, edit rng)
@@ -522,17 +318,6 @@ test "the refusals of named points say what's wrong" {
     == "the named points need 3 of the size limit's places, and leave none for others"
 }
 
-test "a merge reports no parts, then their dimensions, then the cluster count, then the limit" {
-  var rng = random.new(19)
-  narrow = summarize(counting(3), 2, 5, edit rng)
-  wide = summarize(Points(2, [0.0, 1.0]), 2, 5, edit rng)
-  one_for_two = Mismatch { expected: 1, found: 2 }
-  expect merge([], 0, 0, edit rng) fails :nothing_to_merge
-  expect merge([narrow, wide], 0, 0, edit rng) fails :wrong_dimensions(one_for_two)
-  expect merge([narrow], 0, 0, edit rng) fails :no_clusters
-  expect merge([narrow], 2, 0, edit rng) fails :no_room
-}
-
 test "the others share the places that a named point leaves, up to a chance of one" (seed: u32) {
   var rng = random.new(seed)
   data = uneven_pile()
@@ -548,29 +333,12 @@ test "finding the points' own places gives -0 as 0, and doesn't use the generato
   expect rng.next() == unused.next()
 }
 
-test "stand-ins that fit together are merged without using the generator" (seed: u32) {
-  var rng = random.new(seed), unused = random.new(seed)
-  part = summarize(counting(3), 2, 5, edit rng)
-  expect merge([part, part], 2, 6, edit rng).points.size() == 6
-  expect rng.next() == unused.next()
-}
-
 test "a stand-in can be compared for more centers than its cluster count" {
   var rng = random.new(20)
   data = Points(1, [0.0, 1.0, 2.0, 10.0])
   comparison = compare(summarize(data, 1, 4, edit rng), data, [[0.0], [3.0], [9.0]])
   expect comparison == Comparison { full_cost: 3.0, stand_in_cost: 3.0 }
   expect comparison.relative_error() == 0.0
-}
-
-test "a merge's named positions count through parts with names and without" (seed: u32) {
-  var rng = random.new(seed)
-  plain = summarize(counting(3), 2, 5, edit rng)
-  with_names = summarize(counting(3), 2, 5, edit rng, named: [2, 0, 2])
-  parts = [with_names, plain, with_names]
-  expect with_names.named == [0, 2]
-  expect merge(parts, 2, 9, edit rng).named == [0, 2, 6, 8]
-  expect merge(parts, 2, 4, edit rng) fails :too_many_named(4)
 }
 
 // Returns the text of the problem that this call fails with.

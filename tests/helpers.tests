@@ -1,7 +1,7 @@
 // Data and checks that several files in this folder share. src/samples.tests has those that the
 // tests in src/ use too.
 
-import coreset { Plan, Points, StandIn }
+import coreset { Plan, Points, StandIn, summarize }
 import random
 import ../src/samples { add_blob }
 
@@ -10,9 +10,18 @@ pub fn counting(count: Size, start: Int = 0) -> Points {
   Points(1, List.filled_by(count, i => F64(start + i)))
 }
 
+pub fn one_two_three() -> Points { Points.weighted(1, [0.0, 1.0, 2.0], [1.0, 2.0, 3.0]) }
+
 // Four points that are all at 5, and weigh 1, 1, 2 and 12.
 pub fn uneven_pile() -> Points {
   Points.weighted(1, List.filled(4, 5.0), [1.0, 1.0, 2.0, 12.0])
+}
+
+// The stand-in that has all of these points.
+pub fn all_of(coordinates: [F64], dimensions: Int = 1) -> StandIn {
+  var rng = random.new(14)
+  data = Points(dimensions, coordinates)
+  summarize(data, 1, max(1, data.size()), edit rng)
 }
 
 // A crowd at the origin, and then two groups of five that are far from it.
@@ -26,6 +35,11 @@ pub fn crowd_and_outposts(crowd_size: Int, edit rng: random.Rng) -> Points {
 
 pub fn has_both_outposts(stand_in: StandIn, crowd_size: Int) -> Bool {
   [crowd_size, crowd_size + 5].all(start => stand_in.positions.any(at => start <= at < start + 5))
+}
+
+// The weight that a stand-in gives the point at this position, if it kept it.
+pub fn weight_at(stand_in: StandIn, position: Int) -> F64? {
+  stand_in.positions.find(position).map(i => stand_in.points.weights[i])
 }
 
 // Expects a plan to have these chances, and its draws these weights, to within 1e-9.
