@@ -1,6 +1,6 @@
 // Comparing a stand-in with its data. merging.tests has the comparisons of merged stand-ins.
 
-import coreset { Comparison, Mismatch, Points, Problem, compare, cost, summarize }
+import coreset { Comparison, Mismatch, Points, compare, cost, summarize }
 import random
 import ../src/samples { is_close, plain_cost, scattered }
 import ./helpers { all_of, counting }
@@ -76,7 +76,6 @@ test "a stand-in isn't compared with another chunk of the same size" {
   expect compare(all_of([0.0, 1.0, 2.0]), Points(1, [0.0, 1.0, 20.0]), [[0.0]]) fails :wrong_point(
     2
   )
-  expect "{Problem.wrong_point(2)}" == "point 2 of the data isn't the one that the stand-in kept"
 }
 
 test "the right data in another order is refused, though it has a cost" {

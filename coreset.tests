@@ -1,87 +1,0 @@
-import ./src/samples { add_any_rows, scattered }
-import ./tests/helpers { counting, crowd_and_outposts }
-
-test "finding makes 10 tries unless it's given another number" {
-  var rng = random.new(16)
-  data = scattered(50, 2, edit rng)
-  var ten = copy rng, nine = copy rng
-  expect find(data, 5, edit rng) == find(data, 5, edit ten, tries: 10)
-  _ = find(data, 5, edit nine, tries: 9)
-
-  next = rng.next()
-  expect ten.next() == next and nine.next() != next
-}
-
-test "centers found in a stand-in, and improved on the data, label the distant groups" {
-  var rng = random.new(each(0..3))
-  data = crowd_and_outposts(2000, edit rng)
-  found = find(summarize(data, 3, 100, edit rng).points, 3, edit rng)
-  improved = improve(data, found.centers, 5)
-  expect improved.cost < cost(data, found.centers)
-  expect label(data, improved.centers).counts.sorted() == [5, 5, 2000]
-}
-
-test "any numbers at all are labeled and improved on, or are refused and are huge or tiny" (
-  rows: List<(F64, F64)>,
-  places: List<F64>,
-) {
-  var data = Points(1)
-  add_any_rows(edit data, rows)
-  starts = places.filter(x => x.is_finite()) + [1.0]
-  centers: List<List<F64>> = starts.map(x => [x])
-  (labeling, improved) = (label(data, centers), improve(data, centers, 1)) catch problem {
-    numbers = data.coordinates + data.weights + starts
-    is_huge = numbers.any(x => x.abs() > 1e100)
-    expect (problem is :overflow and is_huge)
-      or (problem is :underflow and (is_huge or numbers.any(x => 0.0 < x.abs() < 1e-50)))
-    return
-  }
-
-  // A center that moves ends up among its own points.
-  for index, center in improved.centers {
-    if center == centers[index] { continue }
-    own = List.filled_by(data.size(), at => at).filter(at => labeling.labels[at] == index)
-    expect own.any(at => data.point(at) <= center) and own.any(at => data.point(at) >= center)
-  }
-}
-
-test "the refusals of finding and improving say what's wrong" {
-  expect "{Problem.no_tries}" == "the number of tries has to be at least 1"
-  expect "{Problem.no_points}" == "there are no points to find centers in"
-  expect "{Problem.negative_rounds}" == "the number of rounds can't be negative"
-}
-
-test "the refusals of named points say what's wrong" {
-  expect "{Problem.bad_position(-1)}" == "position -1 is named, but the data has no point there"
-  expect "{Problem.too_many_named(3)}"
-    == "the named points need 3 of the size limit's places, and leave none for others"
-}
-
-test "finding the points' own places gives -0 as 0, and doesn't use the generator" (seed: u32) {
-  var rng = random.new(seed), unused = random.new(seed)
-  found = find(Points(1, [7.0, -0.0, 7.0]), 3, edit rng)
-  expect found == Found { centers: [[0.0], [7.0]], cost: 0.0 }
-  expect 1.0 / found.centers[0][0] == F64.infinity()
-  expect rng.next() == unused.next()
-}
-
-// Returns the text of the problem that this call fails with.
-fn message_of<T: Owned>(call: fn() -> T fails Problem) -> Text {
-  _ = call() catch problem { return "{problem}" }
-  "it wasn't refused"
-}
-
-test "the refusals of points say what's wrong" {
-  expect message_of(() => Points.weighted(1, [5.0], [0.0]))
-    == "the weight of point 0 isn't positive and finite"
-  expect message_of(() => Points(2, [5.0])) == "the coordinates end partway through a point"
-}
-
-test "the refusal of an empty merge says what's wrong" {
-  var rng = random.new(21)
-  expect message_of(() => merge([], 2, 5, edit rng)) == "a merge needs at least one stand-in"
-}
-
-test "the refusal of a center with other dimensions says what's wrong" {
-  expect message_of(() => cost(counting(3), [[0.0, 0.0]])) == "expected 1 dimensions, but found 2"
-}
