@@ -2,7 +2,16 @@
 
 A Stet package that draws a small weighted subset of your points, a *stand-in*, whose k-means cost is close to that of all of them. Find centers on the stand-in instead of the data, and then label every row. Unlike a uniform sample, it favors remote points, so a small distant group is far likelier to survive. "Small distant groups" below says how likely.
 
-Add it to your project with `stet add PATH/TO/THIS/FOLDER acme/coreset`, under any scope you like. It needs no permissions.
+## A first run
+Make a project, and add the package to it under any scope you like. It needs no permissions.
+
+```sh
+stet new app tool empty
+cd app
+stet add PATH/TO/THIS/FOLDER acme/coreset
+```
+
+Save this program as src/main.stet. It summarizes 100,001 points, finds two centers on the stand-in, and labels every row.
 
 ```stet
 import acme/coreset { Points }
@@ -31,7 +40,17 @@ fn main() {
 }
 ```
 
-`stet run demo/main.stet` runs a longer example, which also merges chunks and compares with a uniform sample.
+`stet run` then prints:
+
+```text
+kept 1000 points
+kept the remote one: true
+error: 4.5%
+cost: 200083, counts: [100000, 1]
+the remote one's label: 1
+```
+
+In this package's own folder, `stet run demo/main.stet` runs a longer example, which also merges chunks and compares with a uniform sample.
 
 | Call | What it does |
 |-|-|
@@ -55,9 +74,25 @@ A stand-in lives in one process. It can't be saved and rebuilt, so the chunks of
 To be sure that some rows are in the stand-in, give `summarize` or `Plan` their positions, counted from 0.
 
 ```stet
-stand_in = coreset.summarize(data, clusters: 2, limit: 1000, edit rng, named: [512, 3, 70_000])
-smaller = coreset.merge([stand_in], clusters: 2, limit: 100, edit rng)
-Console.print("still named: {smaller.named}")  // [3, 512, 70000]
+import acme/coreset { Points }
+import random
+
+fn main() {
+  var rng = random.new(1), data = Points(2)
+  for _ in 0..100_000 { data.add([rng.normal(), rng.normal()]) }
+
+  stand_in = coreset.summarize(data, clusters: 2, limit: 1000, edit rng, named: [512, 3, 70_000])
+  smaller = coreset.merge([stand_in], clusters: 2, limit: 100, edit rng)
+  Console.print("kept {smaller.points.size()} points")
+  Console.print("still named: {smaller.named}")
+}
+```
+
+It prints:
+
+```text
+kept 100 points
+still named: [3, 512, 70000]
 ```
 
 - **Each named point is kept, with its own weight.** A plan gives its chance as one. The list's order makes no difference, a position that's given twice counts once, and an empty list is the same as none.
@@ -167,4 +202,4 @@ The proofs don't say where a round moves a center, that found centers are good o
 - **Tested over many draws:** points are kept as often as their chances say, the cost is right on average with named points and without, no set of points is lost more often than its chances allow, the tables of errors and of lost groups above, the error and the remote rows for 1 cluster (test/one_cluster.stet), and how good the found centers are.
 - **Tested on generated inputs:** a group's chances add up to what its weight and distance promise, a single very remote group keeps a row if there are 5 places or more, 1 cluster gives the stand-ins that 2 do, `summarize` gives the very points that its plan's draw would, the points that aren't named are drawn as they would be by themselves, the order of the names and their repeats change nothing, `find` gives as many centers as it should and the cheapest of its tries, small units change no chance and give no wrong cost, an overflow is only reported for huge numbers, and an underflow for tiny ones.
 - **Tested on one seed:** `find` gives the same answer on one core as on several, and 2 or more clusters give the stand-ins that they always have, with names and without.
-- **Tested in new projects:** a program passes `stet prove` and `stet release` if it's the first example above, makes any one of the calls or all of them, or has claims of its own that rest on the package's (test/callers.sh).
+- **Tested in new projects:** a program passes `stet prove` and `stet release` if it's either example above, makes any one of the calls or all of them, or has claims of its own that rest on the package's (test/callers.sh).

@@ -1,6 +1,6 @@
 # Keeping a user's release working
 
-A user's `stet release` proves again the package's claims that their program depends on. It does that without our saved proofs, and it can fail where this project's own `stet prove` passes. So only test/callers.sh shows that a user can still release. It puts each program in this folder in a new project, and proves, releases and runs it there. Run it after you change a claim, a spec function or a proof step:
+A user's `stet release` proves again the package's claims that their program depends on. It does that without our saved proofs, and it can fail where this project's own `stet prove` passes. So only test/callers.sh shows that a user can still release. It puts each program in this folder, and each example in the package's README.md, in a new project, and proves, releases and runs it there. Run it after you change a claim, a spec function or a proof step:
 
 ```sh
 sh test/callers.sh

@@ -1,7 +1,7 @@
 #!/bin/sh
 # Proves, releases and runs programs that use the package, each in a new project as a user's would
-# be. They are README.md's first example, and the programs in callers/, whose `// Prints:` lines
-# say what they have to print.
+# be. They are README.md's examples, which have to print what it shows, and the programs in
+# callers/, whose `// Prints:` lines say what they have to print.
 #
 # A user's release proves some of the package's claims again, and that can fail where this project's
 # own proofs pass. callers/README.md says how.
@@ -47,11 +47,20 @@ for name in $(sed -n 's/^pub fn \([a-z_]*\)(.*/\1/p' coreset.stet); do
   done
 done
 
-awk '/^```/ { if (++fences == 2) exit; next } fences == 1' README.md >"$work/example.stet"
-release example <"$work/example.stet"
-for line in 'kept 1000 points' 'kept the remote one: true' 'cost: .*, counts: \[100000, 1\]' \
-  "the remote one's label: 1"; do
-  echo "$printed" | grep -qx "$line" || fail "it didn't print \"$line\""
+# Prints README.md's fenced block of this language that has this number, counted from 1.
+readme_block() {
+  awk -v fence="\`\`\`$1" -v wanted="$2" '
+    /^```/ { inside = $0 == fence && ++seen == wanted; next }
+    inside
+  ' "$package/README.md"
+}
+
+name=README.md
+examples=$(grep -c '^```stet$' README.md) || fail "it has no example"
+for number in $(seq "$examples"); do
+  readme_block stet "$number" >"$work/example.stet"
+  release "example_$number" <"$work/example.stet"
+  [ "$printed" = "$(readme_block text "$number")" ] || fail "it printed \"$printed\""
 done
 
 for caller in "$package"/callers/*.stet; do
