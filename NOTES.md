@@ -33,12 +33,7 @@ None.
 - In `find`, a center that ends up with no points moves to the point that's farthest from any center, and the try goes on with the rounds that it has left. The first of equally cheap tries wins.
 - When `find` returns the points' own places, it doesn't use the generator, and a coordinate of -0 is given as 0.
 
-**Refusals**
-- A call with several reasons to refuse gives the first of them in this order:
-  - For `summarize` and `Plan`: the cluster count, the limit, a named position that's out of range, too many named points, and an overflow.
-  - For `compare`: the data's size, centers that are missing or bad for the data, the data's dimensions, a wrong point, and an overflow or an underflow.
-  - For `improve`: what `cost` refuses, and a negative number of rounds.
-  - For `find`: the cluster count, the tries, and no points.
+**Huge and tiny numbers**
 - An overflow is refused wherever the call needs the number that overflowed:
   - A summary, a plan or a merge needs each point's squared distance to the first rough center, however light the point. That center is random, so data about 1e154 wide may be refused for only some seeds. Named points play no part, so they can't cause an overflow, however heavy or remote they are.
   - `label` needs each center's total weight and cost.

@@ -1,6 +1,21 @@
 # coreset: small stand-ins for big data
 
-A Stet package that draws a small weighted subset of your points, a *stand-in*, whose k-means cost is close to that of all of them. Find centers on the stand-in instead of the data, and then label every row. Unlike a uniform sample, it favors remote points, so a small distant group is far likelier to survive. "Small distant groups" below says how likely.
+This Stet package makes k-means clustering of millions of points fast. It draws a small weighted subset of your points, called a *stand-in*, and you find centers on that instead of on all the data.
+
+The *cost* of some centers is the sum of each point's weight times its squared distance to the nearest one. Whichever centers you try, the stand-in's cost is meant to be close to the data's. Unlike a uniform sample, it favors remote points, so a small distant group is far likelier to survive.
+
+It's proved that a stand-in only has your own points, and stays within your size limit. How close its cost comes is random, and is only tested. "What's proved" and "What's only tested" below have the details.
+
+## Before your first call
+You give a summary three things besides the points: a size limit, a cluster count and a random generator.
+
+**Allow 100 points or more for each cluster when you choose the limit.** Allow 1,000 for each if much of the cost comes from scattered outliers. The error shrinks with about the square root of the limit, and `compare` measures it for you. If you name rows that have to be kept, raise the limit by their number.
+
+**Count each distant group that you know of as a cluster when you summarize or merge,** even if you'll look for fewer centers. Rows with a code for a missing value, such as -9999, are such a group. A summary, a plan and a merge treat 1 cluster as 2.
+
+**Make one generator, and pass it from call to call.** Starting a new one from the same seed for each call biases a chain of merges. For 1,000 chunks that were merged one by one, the cost came out 20% too high on average, while one generator gave no bias.
+
+**Summarize chunks in the process that will merge them.** A stand-in lives in one process, and can't be saved and rebuilt.
 
 ## A first run
 Make a project, and add the package to it under any scope you like. It needs no permissions.
@@ -52,23 +67,20 @@ the remote one's label: 1
 
 In this package's own folder, `stet run demo/main.stet` runs a longer example, which also merges chunks and compares with a uniform sample.
 
+## The calls
 | Call | What it does |
 |-|-|
 | `Points(dimensions, coordinates)` | Makes points that weigh 1 from a flat list. Leave the list out to start empty. `Points.weighted` also takes weights, and `add(point, weight)` adds one point. Read them with `size()`, `point(at)`, `coordinates` and `weights`. |
 | `summarize(data, clusters, limit, edit rng, named = [])` | Returns a `StandIn`, which has weighted `points`, their `positions` in the data, the `named` positions, and the `data_size`. See "Naming rows". |
 | `merge(stand_ins, clusters, limit, edit rng)` | Merges the stand-ins of separate chunks. Its positions count through the chunks, in the order given. Each merge that drops points adds some error, so merge many at once if you can. |
-| `compare(stand_in, data, centers)` | Returns a `Comparison`, with `full_cost`, `stand_in_cost` and `relative_error()`. The data has to be the stand-in's own (see below). For data in chunks, add up each one's `cost` and build the `Comparison` yourself. |
-| `cost(points, centers)` | Adds up each point's weight times its squared distance to the nearest center. |
+| `compare(stand_in, data, centers)` | Returns a `Comparison`, with `full_cost`, `stand_in_cost` and `relative_error()`. The data has to be the stand-in's own (see "Comparing with the right data"). For data in chunks, add up each one's `cost` and build the `Comparison` yourself. |
+| `cost(points, centers)` | Returns what these centers cost on these points. |
 | `find(points, clusters, edit rng, tries = 10)` | Returns a `Found`, with `centers` and their `cost`. See "Centers and labels" for this and the next two. |
 | `improve(points, centers, rounds)` | Returns an `Improved`, with `centers`, their `cost`, and how many `rounds` it kept. |
 | `label(points, centers)` | Returns a `Labeling`, with each point's center in `labels`, and each center's totals in `counts`, `weights` and `costs`. |
 | `Plan(data, clusters, limit, edit rng, named = [])` | The first half of `summarize`. `chance(at)` is a point's chance of being kept, and `draw(edit rng)` draws a stand-in. |
 
-A call fails with a `Problem` for a coordinate that isn't finite, a weight that isn't positive and finite, sizes that don't match, a cluster count or a limit below 1, a named position that's outside the data (`:bad_position`), named points that fill the limit (`:too_many_named`), no centers, fewer than 1 try (`:no_tries`), no points to find centers in (`:no_points`), a negative number of rounds (`:negative_rounds`), data that isn't the stand-in's own, a `Comparison` with a cost that's negative or isn't finite, nothing to merge, a merge that would stand for more than 2^56 points, a squared distance, a cost or a total weight that overflows an F64, or, in a call that returns a cost, a cost or a squared distance that underflows one.
-
-**Pass one generator from call to call.** Starting a new one from the same seed for each call biases a chain of merges. For 1,000 chunks that were merged one by one, the cost came out 20% too high on average, while one generator gave no bias.
-
-A stand-in lives in one process. It can't be saved and rebuilt, so the chunks of a merge have to be summarized in the process that merges them.
+A call that can't do its job fails with a `Problem`, which you can look up under "Refusals".
 
 ## Naming rows
 To be sure that some rows are in the stand-in, give `summarize` or `Plan` their positions, counted from 0.
@@ -98,9 +110,8 @@ still named: [3, 512, 70000]
 - **Each named point is kept, with its own weight.** A plan gives its chance as one. The list's order makes no difference, a position that's given twice counts once, and an empty list is the same as none.
 - **It stays named through every merge,** even if its chunk was returned whole. A stand-in's `named` lists those positions in ascending order. After a merge they count through the chunks, as its `positions` do.
 - **Named points count towards the limit.** The others are drawn as if they were all of the data, in the places that are left. So wherever the limit sets the error or a distant group's chances below, take the named points off it first.
-- **Naming nearly as many rows as the limit gives a poor stand-in,** so raise the limit by the number that you name. The advice on how many points to allow, under "How it works", applies to the places that are left, and with fewer than 5 of those, remote rows aren't reliably favored. With a limit of 1,000, naming 990 raised a typical error from 2% to 20%, and naming 996 lost a very remote point in 57 of 200 draws.
-- **They have to leave at least one place,** unless all the points fit, since otherwise nothing would make up for the others' cost. If they don't, the call fails with `:too_many_named`, which carries their number. A merge counts the named points of all its parts.
-- **A position that's negative or past the last point** fails with `:bad_position`, which carries the first such one in your list, even if the data fits. A cluster count or a limit below 1 is reported first.
+- **Naming nearly as many rows as the limit gives a poor stand-in,** so raise the limit by the number that you name. The advice on choosing the limit applies to the places that are left. With fewer than 5 of those, remote rows aren't reliably favored. With a limit of 1,000, naming 990 raised a typical error from 2% to 20%, and naming 996 lost a very remote point in 57 of 200 draws.
+- **They have to leave at least one place,** unless all the points fit, since otherwise nothing would make up for the others' cost.
 
 A call that names points needs memory for a copy of the others while it runs. That adds up to about half a second for 5 million points in 8 dimensions (test/large.stet).
 
@@ -110,7 +121,7 @@ These three calls work on any points, and respect their weights.
 - **`improve`** runs up to `rounds` rounds, which may be 0. A round labels the points, and moves each center to the weighted mean of its own. A center with none stays, and centers keep their order. A round that doesn't lower the cost is discarded, and ends the work. Nothing is random.
 - **`find`** makes several tries, improves each for up to 100 rounds, and returns the cheapest. A try starts from centers that are spread by distance-weighted drawing, each the best of a few draws (greedy k-means++). You get exactly `clusters` centers, or if the points are in that many different places or fewer, exactly those places, at a cost of 0. They're in ascending order of their first coordinate, then their second, and so on, and each is the label of at least one point. The same points and seed give the same answer on any number of cores.
 
-`label` and `improve` refuse whatever `cost` refuses, for the same reason, and accept empty data. NOTES.md says when else huge or tiny numbers are refused.
+`label` and `improve` accept empty data.
 
 When you read the answers:
 - **The centers found needn't be the best possible.** More tries make a poor answer less likely. Take 16 groups of 5,000 points and two distant ones of 10, with a limit of 2,000. For at least 99 seeds of 100, the centers cost at most 5% more than the true ones, and each distant group gets its own (test/found_centers.stet).
@@ -121,11 +132,49 @@ When you read the answers:
 On four cores, for 5 million points in 8 dimensions and 50 centers, `cost` takes about 30 ms, `label` about 40 ms, and `improve` about 70 ms for one round, which includes measuring the centers that you gave. Finding those centers in a stand-in of 5,000 takes 0.05 to 0.15 s (test/large.stet). Each time grows with points × centers × dimensions.
 
 ## Comparing with the right data
-`compare` refuses the data if any point of the stand-in, merged or not, isn't the data's point at the position that the stand-in gives. It fails with `:wrong_point`, which carries the lowest such position, counted from 0. Points are the same when all their coordinates are equal as numbers, with no tolerance, so 0 equals -0. Apart from the data's size and dimensions, that's the whole check:
+`compare` refuses the data if any point of the stand-in, merged or not, isn't the data's point at the position that the stand-in gives. Points are the same when all their coordinates are equal as numbers, with no tolerance, so 0 equals -0. Apart from the data's size and dimensions, that's the whole check:
 - Weights, and points that weren't kept, aren't looked at. Data that only differs in those is accepted.
 - The right data in another order is refused if a kept point doesn't match, since the positions would lead to the wrong rows. So lay a merge's chunks end to end in the order that you merged them.
 
 `cost` still measures any points.
+
+## Refusals
+A `Problem` prints as a sentence, such as "a merge needs at least one stand-in". Positions count from 0, and a `mismatch` has the `expected` number and the one that was `found`.
+
+| Problem | From | What's wrong |
+|-|-|-|
+| `:no_dimensions` | `Points` | There's less than one dimension. |
+| `:partial_point` | `Points` | The coordinates end partway through a point. |
+| `:wrong_weight_count(mismatch)` | `Points.weighted` | There isn't one weight for each point. |
+| `:bad_point(at)` | `Points`, `add` | This point has a coordinate that isn't finite. |
+| `:bad_weight(at)` | `Points.weighted`, `add` | This point's weight isn't positive and finite. |
+| `:wrong_dimensions(mismatch)` | `add`, `merge`, `cost`, `compare`, `label`, `improve` | A point, a center or a stand-in has other dimensions than the points that it's used with. |
+| `:no_clusters` | `summarize`, `Plan`, `merge`, `find` | The cluster count is below 1. |
+| `:no_room` | `summarize`, `Plan`, `merge` | The limit is below 1. |
+| `:bad_position(at)` | `summarize`, `Plan` | This named position is negative or past the last point. It's the first such one in your list, and is refused even if the data fits. |
+| `:too_many_named(count)` | `summarize`, `Plan`, `merge` | The points don't all fit, and this many are named, which leaves no place for the others. A merge counts the named points of all its parts. |
+| `:nothing_to_merge` | `merge` | The list of stand-ins is empty. |
+| `:too_much_data` | `merge` | The parts stand for more than 2^56 points in all. |
+| `:no_centers` | `cost`, `compare`, `label`, `improve` | The list of centers is empty. |
+| `:bad_center(at)` | `cost`, `compare`, `label`, `improve` | This center has a coordinate that isn't finite. |
+| `:wrong_data(mismatch)` | `compare` | The data doesn't have as many points as the stand-in is for. |
+| `:wrong_point(at)` | `compare` | The data has a different point where the stand-in kept one. This is the lowest such position. |
+| `:bad_cost` | `relative_error` | A cost in the `Comparison` is negative or isn't finite. |
+| `:negative_rounds` | `improve` | The number of rounds is negative. |
+| `:no_tries` | `find` | The number of tries is below 1. |
+| `:no_points` | `find` | There are no points to find centers in. |
+| `:overflow` | `summarize`, `Plan`, `draw`, `merge`, `cost`, `compare`, `label`, `improve`, `find` | A squared distance, a cost or a weight is too large for an F64. |
+| `:underflow` | `cost`, `compare`, `label`, `improve`, `find` | A cost or a squared distance is too small for an F64 to hold reliably. |
+
+`label` also adds up each center's own weight and cost. So it can report an overflow or an underflow for centers that `cost` accepts, even ones from `find` or `improve`. NOTES.md says just which huge and tiny numbers each call refuses.
+
+If several things are wrong, you're told of the first in this order:
+- `summarize` and `Plan` check the cluster count, the limit, the named positions, and then how many are named.
+- `merge` checks that there are parts, then each part in turn, and then the cluster count, the limit and how many points are named.
+- `compare` checks the data's size, the centers against the data, the data's dimensions, and then the kept points.
+- `find` checks the cluster count, the tries, and then that there are points.
+- In all of those, an overflow or an underflow comes last.
+- `label` and `improve` first refuse whatever `cost` does, for the same reason. `improve` then checks the rounds.
 
 ## How it works
 It sets any named points aside, and takes these steps on the rest.
@@ -134,7 +183,7 @@ It sets any named points aside, and takes these steps on the rest.
 3. It makes the chances proportional to those bounds, capped at one, and adding up to the limit.
 4. It draws exactly that many different points (pivotal sampling), and divides each one's weight by its chance.
 
-The error is random, and shrinks with about the square root of the limit. Allow 100 points or more for each cluster, or 1,000 if much of the cost comes from scattered outliers, and check with `compare`. These are the errors for the true centers of 50,000 points in 3 clusters (test/accuracy.stet):
+The error is random. These are the errors for the true centers of 50,000 points in 3 clusters (test/accuracy.stet):
 
 | Data | Limit 300 | Limit 3,000 |
 |-|-|-|
@@ -144,8 +193,6 @@ The error is random, and shrinks with about the square root of the limit. Allow 
 The time grows with points × clusters × dimensions. On four cores, 5 million points in 8 dimensions with 50 clusters take about 0.8 s to summarize (test/large.stet).
 
 ## Small distant groups
-**When you summarize or merge, count each distant group that you know of as a cluster,** even if you'll look for fewer centers. Rows with a code for a missing value, such as -9999, are such a group. A summary, a plan and a merge treat 1 cluster as 2.
-
 A group can be lost, if it's light or near and the limit is small. This is what you can count on, for any group of points (NOTES.md has one exception, for data that spans about 100 orders of magnitude):
 - **A group whose chances add up to m is lost in at most e^-m of the draws,** which is under 1% for m = 5. More exactly, the risk is at most the product of `1 - chance(at)` over its points, so it's never lost if one of them has a chance of one. To check a group that you know of, make a `Plan`, read its chances, and draw from that plan.
 - **Weight and distance earn those chances.** Say that the group weighs w in all, and is at least D from every other point. Unless one of its points has a chance of one, m is at least the smaller of `limit × w × D² / (6 × C)` and `limit / (2 × clusters)`, where 1 cluster counts as 2. C is the data's cost for the rough centers. That's random, but on average it's at most twice the cost of one center at the data's mean. If you name points, `limit` here is the places that they leave, and C is the cost of the points that aren't named.
