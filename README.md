@@ -2,7 +2,7 @@
 
 This Stet package makes k-means clustering of millions of points fast. It draws a small weighted subset of your points, called a *stand-in*, and you find centers on that instead of on all the data.
 
-The *cost* of some centers is the sum of each point's weight times its squared distance to the nearest one. Whichever centers you try, the stand-in's cost is meant to be close to the data's. Unlike a uniform sample, it favors remote points, so a small distant group is far likelier to survive.
+The *cost* of some centers is the sum of each point's weight times its squared distance to the nearest one. Whichever centers you try, up to your cluster count, the stand-in's cost is meant to be close to the data's. Unlike a uniform sample, it favors remote points, so a small distant group is far likelier to survive.
 
 It's proved that a stand-in only has your own points, and stays within your size limit. How close its cost comes is random, and is only tested. "What's proved" and "What's only tested" below have the details.
 
@@ -139,7 +139,7 @@ On four cores, for 5 million points in 8 dimensions and 50 centers, `cost` takes
 `cost` still measures any points.
 
 ## Refusals
-A `Problem` prints as a sentence, such as "a merge needs at least one stand-in". Positions count from 0, and a `mismatch` has the `expected` number and the one that was `found`.
+A `Problem` prints as a sentence, such as "a merge needs at least one stand-in". Positions count from 0, and a `mismatch` has the `expected` number and the one that was `found`. What `Points` refuses, `Points.weighted` does too.
 
 | Problem | From | What's wrong |
 |-|-|-|
@@ -166,7 +166,7 @@ A `Problem` prints as a sentence, such as "a merge needs at least one stand-in".
 | `:overflow` | `summarize`, `Plan`, `draw`, `merge`, `cost`, `compare`, `label`, `improve`, `find` | A squared distance, a cost or a weight is too large for an F64. |
 | `:underflow` | `cost`, `compare`, `label`, `improve`, `find` | A cost or a squared distance is too small for an F64 to hold reliably. |
 
-`label` also adds up each center's own weight and cost. So it can report an overflow or an underflow for centers that `cost` accepts, even ones from `find` or `improve`. NOTES.md says just which huge and tiny numbers each call refuses.
+`label` also adds up each center's own weight and cost. So it can report an overflow or an underflow for centers that `cost` accepts, even ones from `find` or `improve`. NOTES.md has more on which huge and tiny numbers each call refuses.
 
 If several things are wrong, you're told of the first in this order:
 - `summarize` and `Plan` check the cluster count, the limit, the named positions, and then how many are named.
@@ -208,45 +208,80 @@ So for the same promise, a group that's half as far away needs four times the li
 A merge that drops points is another draw, from the points that went in, so it adds a risk of its own. It works out its own chances, and the limit comes first, so **a point that was certain in its chunk may be dropped by a merge,** unless you named it.
 
 ## What's proved
-These rules hold for every input and seed, as long as memory doesn't run out. They say what's true of an answer when you get one, and which refusals are possible. **They don't promise you an answer.** That a call comes to an end, that it only reports an overflow for huge numbers, and that it only reports an underflow for tiny ones, are only tested.
+These rules hold for every input and seed, as long as memory doesn't run out. They say what's true of an answer when you get one, and which refusals are possible.
 
-**Stand-ins and merges**
+**They don't promise you an answer.** It's only tested that a call comes to an end, that it only reports an overflow for huge numbers, and that it only reports an underflow for tiny ones.
+
+### Points, stand-ins and merges
+- `Points` stores your coordinates and weights unchanged.
 - Every point of a stand-in is the data's point at the position given. No position appears twice, and every weight is positive.
 - That's still so after any number of merges, where the data is the chunks laid end to end in the order that you merged them. A merge only has points that its parts had.
 - A stand-in or a merge has exactly as many points as the limit, or as went in if that's fewer.
 - Data that fits is returned whole with its weights unchanged, and so are stand-ins that fit together. That's never refused as an overflow.
-- Every point whose chance is one is kept, and each kept point weighs its own weight divided by its chance. The chances are those of a `Plan` with the same arguments and the generator in the same state. A merge has new chances, from a `Plan` of its parts' points, with their weights and names.
+- Every point whose chance is one is kept, and each kept point weighs its own weight divided by its chance.
+- A summary's chances are those of a `Plan` with the same arguments and the generator in the same state. A merge has new chances, from a `Plan` of its parts' points, with their weights and names.
 - Every named point is kept with its own weight and stays named, after any number of merges. A plan gives it a chance of one. No other point becomes named.
 
 The proofs don't say that the chances are good ones, or that the draw is fair. So all that's said about accuracy and distant groups is only tested.
 
-**Centers, labels and costs**
+### Centers, labels and costs
 - Each point's label is its nearest center, and the lowest index wins a tie. That goes by the squared distances that `cost` adds up, so two that round to the same float are a tie.
 - Each center's count is the number of points with its label.
 - `improve` returns as many centers as it was given, and keeps no more rounds than you allow. If it kept a round they cost less, and if it didn't they're unchanged.
 - `find` returns from 1 to `clusters` centers, in ascending order, and each is the label of at least one point.
-- The cost that comes with found or improved centers is exactly what `cost` gives for them on the same points. A comparison's two costs are what it gives for the data and for the stand-in.
+- The cost that comes with found or improved centers is exactly what `cost` gives for them on the same points.
+- A comparison's two costs are what `cost` gives for the data and for the stand-in.
 - A relative error is never negative or NaN.
 
-The proofs don't say where a round moves a center, that found centers are good ones, or that there are as many as you asked for. Those are only tested, as are each center's weight and cost, the last step of adding up a cost, and the formula for the relative error.
+The proofs don't say where a round moves a center, that found centers are good ones, or that there are as many as you asked for. Those are only tested. So are each center's weight and cost, the last step of adding up a cost, and the formula for the relative error.
 
-**Refusals**
-- `Points` accepts exactly the finite coordinates and positive, finite weights whose sizes match, and stores them unchanged.
-- `summarize` and `Plan` refuse a cluster count below 1, then a limit below 1, and then the first named position that's outside the data.
-- `merge` refuses a cluster count or a limit below 1, no parts, parts with different dimensions, and parts that stand for more than 2^56 points in all.
-- After those checks, all three fail with `:too_many_named` exactly when the points don't fit and the named ones fill the limit.
-- `cost` and `compare` refuse centers that are missing, aren't finite or have the wrong dimensions. `label` and `improve` refuse whatever `cost` refuses, for the same reason.
-- `compare` also refuses data of the wrong size or dimensions. After those checks, it refuses data that has a different point where the stand-in kept one, and names the lowest such position. A stand-in's own data is never refused as the wrong data, after any number of merges.
-- `improve` refuses a negative number of rounds. With 0 rounds, it accepts whatever `cost` does.
-- `find` refuses a cluster count below 1, fewer than 1 try, and no points.
-- `relative_error` refuses exactly the costs that are negative or aren't finite.
-- The only other refusals are an overflow and, in a call that returns a cost, an underflow. `label` can report either for centers that `cost` accepts, even ones from `find` or `improve` (see NOTES.md).
-- No call panics, apart from `point(at)` and `chance(at)` with a position that's out of range, and the one check on importances that's listed below.
+### Refusals and panics
+- Each call refuses the input that the table under "Refusals" lists for it. It accepts all other input, unless it reports an overflow or an underflow, which only the calls in those two rows can.
+- `summarize`, `Plan` and `find` report the very `Problem` that the table gives, in the order given there. So does `merge` for too many named points, `compare` for a wrong point, and `improve` for negative rounds.
+- `label` and `improve` refuse whatever `cost` refuses, for the same reason. With 0 rounds, `improve` accepts whatever `cost` does.
+- A stand-in's own data is never refused as the wrong data, after any number of merges.
+- `point(at)` and `chance(at)` panic for a position that's out of range. Nothing else panics, apart from the check on importances that's described below.
 
-## What's only tested or checked
-- **Checked on every call:** no weight, cost or center that's returned is infinite or NaN, and a cost is only 0 if every point is on a center. The points' importances (the bounds of step 2) are each under 2, and add up to at most 4. If they didn't, `summarize`, `merge` and `Plan` would panic. That they add up to 1, or to a half when there's no cost to share, is tested on floats from the smallest to the largest.
-- **Tested against plain versions:** costs and errors, each center's weight and cost, the rounds of `improve`, the rough centers, the bound on each point's share, and the chances that follow from it.
-- **Tested over many draws:** points are kept as often as their chances say, the cost is right on average with named points and without, no set of points is lost more often than its chances allow, the tables of errors and of lost groups above, the error and the remote rows for 1 cluster (test/one_cluster.stet), and how good the found centers are.
-- **Tested on generated inputs:** a group's chances add up to what its weight and distance promise, a single very remote group keeps a row if there are 5 places or more, 1 cluster gives the stand-ins that 2 do, `summarize` gives the very points that its plan's draw would, the points that aren't named are drawn as they would be by themselves, the order of the names and their repeats change nothing, `find` gives as many centers as it should and the cheapest of its tries, small units change no chance and give no wrong cost, an overflow is only reported for huge numbers, and an underflow for tiny ones.
-- **Tested on one seed:** `find` gives the same answer on one core as on several, and 2 or more clusters give the stand-ins that they always have, with names and without.
-- **Tested in new projects:** a program passes `stet prove` and `stet release` if it's either example above, makes any one of the calls or all of them, or has claims of its own that rest on the package's (test/callers.sh).
+For the other refusals, the proofs say that the call fails, and which `Problem` you get is only tested.
+
+## What's only tested
+### Checked on every call
+- No weight, cost or center that's returned is infinite or NaN, and a cost is only 0 if every point is on a center.
+- Each point's importance, which is its bound in step 2 of "How it works", is under 2, and they add up to at most 4. If they didn't, `summarize`, `merge` and `Plan` would panic. A test on floats from the smallest to the largest shows that they add up to 1, or to a half when there's no cost to share.
+
+### Tested against plain versions
+The tests work these out again in a slow and simple way, and compare the answers:
+- costs and errors
+- each center's weight and cost
+- the rounds of `improve`
+- the rough centers
+- the bound on each point's share, and the chances that follow from it
+
+### Tested over many draws
+- Points are kept as often as their chances say, and no set of points is lost more often than its chances allow.
+- The cost is right on average, with named points and without.
+- The errors and the lost groups are no worse than the tables above say, allowing for luck.
+- With 1 cluster, remote rows are kept and the error is small (test/one_cluster.stet).
+- The found centers are as good as "Centers and labels" says.
+
+### Tested on generated inputs
+- A group's chances add up to what its weight and distance promise.
+- A single very remote group keeps a row, if there are 5 places or more.
+- 1 cluster gives the stand-ins that 2 do.
+- `summarize` gives the very points that its plan's draw would.
+- The points that aren't named are drawn as they would be by themselves. The order of the names and their repeats change nothing.
+- `find` gives as many centers as it should, and the cheapest of its tries.
+- Small units change no chance, and give no wrong cost.
+- An overflow is only reported for huge numbers, and an underflow for tiny ones.
+
+### Tested on fixed seeds
+- For one seed, `find` gives the same answer on one core as on several.
+- For two seeds, the stand-ins for 2 or more clusters match recorded answers, with names and without.
+
+### Tested in new projects
+test/callers.sh adds the package to new projects, and checks that each passes `stet prove` and `stet release`. They are the two examples above, a program for each call, one that makes all the calls, and one with claims of its own that rest on the package's.
+
+## Working on the package
+coreset.stet has the calls and their claims, and src/ has the code behind them, with each module's tests beside it. tests/ has the tests of the calls, in a file for each subject. test/ has the scripts, which measure accuracy and speed and release the programs in callers/.
+
+A change has to pass `stet prove --thorough` and `stet test --thorough --scripts`. NOTES.md has the rules that it has to keep. Before you change a claim or a proof, read callers/README.md, since a user's release can fail where this project's own proofs pass.
