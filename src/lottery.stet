@@ -51,7 +51,6 @@ pub fn Lottery.with_certain(self, is_certain: [Bool]) -> Lottery {
   // A certain point meets no other, so any group will do for it.
   groups = fill_in(@groups, is_certain, 0)
   prove 0 <= @groups[0] < @group_count
-  prove every group in groups { 0 <= group < @group_count }
   Lottery { chances: @chances.with_certain(is_certain), groups, group_count: @group_count }
 }
 

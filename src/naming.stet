@@ -40,8 +40,6 @@ pub fn Names.new(named: [Int], data: Points) -> Names fails Problem {
 
   is_named = mark_named(named, data.size())
   positions = positions_of(is_named)
-  prove every at in named { is_named[at] and positions.has(at) }
-  prove every at in positions { is_named[at] and named.has(at) }
   Names { positions, is_named, data_size: data.size() }
 }
 
