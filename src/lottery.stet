@@ -9,13 +9,13 @@ import random
 import ./chances { Chances }
 import ./marks { fill_in, positions_of }
 
-// Each point's chance, and the group that it meets first.
+// Each point's chance, and the group that it meets first. The sizes match by a `where`, and not by
+// a claim, since that's what keeps a bounds check out of `draw`'s loop.
 pub type Lottery {
   pub readonly chances: Chances,
   pub readonly groups: List<Int>,
   pub readonly group_count: Size,
-}
-  claim @groups.size == @chances.tickets.size
+} where groups.size == chances.tickets.size
   claim every group in @groups { 0 <= group < @group_count }
 
 // A point that's neither kept nor out. With no tickets, it stands for nobody.

@@ -20,7 +20,7 @@ pub type Names {
   claim @positions.is_empty() or @is_named.size == @data_size
 
 // The caller's positions may be in any order, and may repeat.
-pub fn Names.new(named: [Int], data: Points) -> Names fails Problem {
+pub inline fn Names.new(named: [Int], data: Points) -> Names fails Problem {
   claim if first_outside(named, data) is some(first) {
     fails :bad_position(at) and at == first
   } else {
@@ -44,7 +44,7 @@ pub fn Names.new(named: [Int], data: Points) -> Names fails Problem {
 }
 
 // Returns a copy of the points that aren't named, or none if that's all of the data.
-pub fn Names.others(self, data: Points) -> Points? {
+pub inline fn Names.others(self, data: Points) -> Points? {
   proved require data.size() == @data_size
   claim if result is some(others) {
     others.size() == @data_size - @positions.size
@@ -58,7 +58,7 @@ pub fn Names.others(self, data: Points) -> Points? {
 }
 
 // Given the lottery for the others, returns one for all the data, where named points are certain.
-pub fn Names.put_back(self, take others: Lottery) -> Lottery {
+pub inline fn Names.put_back(self, take others: Lottery) -> Lottery {
   proved require others.groups.size == @data_size - @positions.size
   proved require 1 <= others.chances.count <= others.groups.size
   claim result.groups.size == @data_size and result.group_count == old others.group_count
